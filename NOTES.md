@@ -1,0 +1,14 @@
+# Notes
+## Open questions
+- **What should scrubbing return when a marker itself spells a value,** as with the value `token`
+  under the label `api_token`? It can't both use the marker and leave the value out, so it fails and
+  names the label, as the recorder does.
+
+## Rules that must always hold
+1. No credential that I registered reaches the disk: not raw, not in base64, not percent-encoded.
+2. If one would survive, nothing is written, and I'm told which label and which file.
+3. A text with no credential in it comes back byte for byte.
+4. Scrubbing a scrubbed text changes nothing.
+5. A marker depends only on its label, so a credential has the same marker in every fixture.
+6. Recording writes only inside the fixture folder.
+7. The package never prints a credential, even in an error.

@@ -1,0 +1,3 @@
+// Records a service's replies as golden fixtures, with every credential replaced by a named marker.
+
+pub module
