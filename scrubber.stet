@@ -1,0 +1,99 @@
+// Holds the registered credentials, and replaces them with markers.
+
+import ./occurrences { Occurrence }
+
+// No URL, header, cookie or JSON string has to escape these, so a marker is the same in all of
+// them.
+const label_characters =
+  ascii_set_where(c => c is 'a'..='z' | 'A'..='Z' | '0'..='9' | '_' | '-' | '.')
+
+pub type Label = Text where not it.is_empty() and it.bytes.all(c => label_characters.has(c))
+
+// Only this module can look inside, and even a debug trace shows just the type.
+sealed Hidden
+
+type Credential { label: Label, value: Hidden<Text> }
+
+pub type Scrubber { credentials: List<Credential> }
+
+// `bad_label` doesn't hold the label, which is the secret if the caller swapped the arguments.
+pub type RegisterError = bad_label | empty_value(Label) | already_registered(Label)
+
+pub RegisterError is Shown {
+  fn text(self) -> Text {
+    match self {
+      :bad_label => "a label has to be one or more ASCII letters, digits, _, - or ."
+      :empty_value(label) => "the value of {label} is empty"
+      :already_registered(label) => "that value is already registered as {label}"
+    }
+  }
+}
+
+// The credential with this label would still be there after scrubbing.
+pub data Leak { label: Label }
+
+pub Leak is Shown {
+  fn text(self) -> Text { "the value of {@label} would survive scrubbing" }
+}
+
+pub fn marker(label: Str) -> Text { "__SCRUBBED_{label}__" }
+
+pub fn Scrubber.new() -> Scrubber { Scrubber { credentials: [] } }
+
+// Registers a credential. A label can have several values, as a session cookie that's renewed does,
+// but a value has only one label, or its marker would depend on the order of these calls.
+pub fn Scrubber.register(edit self, label: Str, value: Str) fails RegisterError {
+  checked = Label.of(copy label) else fail :bad_label
+  if value.is_empty() { fail :empty_value(checked) }
+  if @credentials.first_where(known => reveal known.value == value) is some(known) {
+    if known.label != label { fail :already_registered(known.label) }
+    return
+  }
+
+  @credentials.push(Credential { label: checked, value: Hidden(copy value) })
+}
+
+// Replaces each credential in `text` with its marker. Fails if one would still be there, which
+// happens when a marker spells it, alone or with what's beside it.
+pub fn Scrubber.scrub(self, text: Str) -> Text fails Leak {
+  // A value is whole characters, and an occurrence of it is too.
+  @scrub_bytes(text).into_text() else panic("scrubbing split a character")
+}
+
+// Like `scrub`, for data that needn't be text.
+pub fn Scrubber.scrub_bytes(self, bytes: [u8]) -> List<u8> fails Leak {
+  found = @find(bytes)
+  if found.is_empty() { return copy bytes }
+
+  scrubbed = @replace(bytes, found)
+  @check(scrubbed)
+  scrubbed
+}
+
+// Fails if `bytes` has a credential in it.
+pub fn Scrubber.check(self, bytes: [u8]) fails Leak {
+  if @find(bytes).first() is some(first) {
+    fail Leak { label: @credentials[first.credential].label }
+  }
+}
+
+fn Scrubber.find(self, bytes: [u8]) -> List<Occurrence> {
+  var found = List<Occurrence>()
+  for index, credential in @credentials {
+    occurrences.add_all(edit found, bytes, reveal credential.value, index)
+  }
+
+  found
+}
+
+fn Scrubber.replace(self, bytes: [u8], take found: List<Occurrence>) -> List<u8> {
+  var scrubbed = List<u8>(), done = 0
+  for occurrence in occurrences.cover(found) {
+    if occurrence.start > done { scrubbed.extend(bytes[done..occurrence.start]) }
+    scrubbed.extend(marker(@credentials[occurrence.credential].label))
+    done = occurrence.end
+  }
+
+  scrubbed.extend(bytes[done..])
+  scrubbed
+}

@@ -1,0 +1,51 @@
+pub fn scrubber_of(credentials: [(Str, Str)]) -> Scrubber {
+  var scrubber = Scrubber.new()
+  for (label, value) in credentials { scrubber.register(label, value) }
+  scrubber
+}
+
+test "every occurrence is replaced by a marker that names the label" {
+  scrubber = scrubber_of([("api_token", "tok-123"), ("password", "pässword")])
+  expect scrubber.scrub("tok-123tok-123 é pässword!")
+    == "__SCRUBBED_api_token____SCRUBBED_api_token__ é __SCRUBBED_password__!"
+}
+
+test "a text with no credential comes back as it was" {
+  text = each("", "tok-12", "TOK-123", "100% \\ \r\n é")
+  expect scrubber_of([("api_token", "tok-123")]).scrub(text) == text
+  expect Scrubber.new().scrub(text) == text
+}
+
+test "bytes that aren't text are scrubbed too" {
+  expect scrubber_of([("key", "tok-123")]).scrub_bytes(concat([[0xff, 0], "tok-123", [0x80]]))
+    == concat([[0xff, 0], "__SCRUBBED_key__", [0x80]])
+}
+
+test "credentials that overlap leave no piece behind, in either order" {
+  a = ("a", "one-two")
+  b = ("b", each("two-three", "two"))
+  scrubber = if each(true, false) { scrubber_of([a, b]) } else { scrubber_of([b, a]) }
+  expect scrubber.scrub("<one-two-three>")
+    == if b.1 == "two" { "<__SCRUBBED_a__-three>" } else { "<__SCRUBBED_a____SCRUBBED_b__>" }
+}
+
+test "a label's values all get its marker" {
+  scrubber = scrubber_of([("session", "first"), ("session", "second"), ("session", "first")])
+  expect scrubber.scrub("first second") == "__SCRUBBED_session__ __SCRUBBED_session__"
+}
+
+test "a value that a marker spells is refused" {
+  expect scrubber_of([("api_token", "token")]).scrub("a token") fails Leak { label: "api_token" }
+
+  // Here it takes the marker and the text after it.
+  scrubber = scrubber_of([("a", "tok-123"), ("b", "__:x")])
+  expect scrubber.scrub("tok-123:x") fails Leak { label: "b" }
+}
+
+test "a registration that can't work is refused" {
+  var scrubber = scrubber_of([("api_token", "tok-123")])
+  expect scrubber.register(each("", "a b", "a/b", "é", "\""), "value") fails :bad_label
+  expect scrubber.register("password", "") fails :empty_value("password")
+  expect scrubber.register("other", "tok-123") fails :already_registered("api_token")
+  expect scrubber.scrub("value tok-123") == "value __SCRUBBED_api_token__"
+}
