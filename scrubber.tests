@@ -49,3 +49,17 @@ test "a registration that can't work is refused" {
   expect scrubber.register("other", "tok-123") fails :already_registered("api_token")
   expect scrubber.scrub("value tok-123") == "value __SCRUBBED_api_token__"
 }
+
+test "each base64 and percent-encoded form is replaced, padding and all" {
+  form = each("cD9+IH8+Pz8/Lw==", "cD9+IH8+Pz8/Lw", "cD9-IH8-Pz8_Lw==", "cD9-IH8-Pz8_Lw")
+  scrubber = scrubber_of([("key", "p?~ \u{7f}>???/")])
+  expect scrubber.scrub("a={form}&b") == "a=__SCRUBBED_key__&b"
+  expect scrubber.scrub("a=p%3F~%20%7F%3E%3F%3F%3F%2F&b") == "a=__SCRUBBED_key__&b"
+}
+
+test "a credential that's another's base64 keeps its own marker, in either order" {
+  a = ("password", "hunter")
+  b = ("encoded", "aHVudGVy")
+  scrubber = if each(true, false) { scrubber_of([a, b]) } else { scrubber_of([b, a]) }
+  expect scrubber.scrub("hunter aHVudGVy") == "__SCRUBBED_password__ __SCRUBBED_encoded__"
+}
