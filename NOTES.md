@@ -3,6 +3,9 @@
 - **What should scrubbing return when a marker itself spells a value,** as with the value `token`
   under the label `api_token`? It can't both use the marker and leave the value out, so it fails and
   names the label, as the recorder does.
+- **Does "in any form" go beyond the forms that the spec lists?** It's taken to. Encoders differ in
+  what they escape, and JSON writes `/` as `\/`, so those spellings count as the value and are
+  scrubbed. README.md lists them.
 
 ## Rules that must always hold
 1. No credential that I registered reaches the disk: not raw, not in base64, not percent-encoded.

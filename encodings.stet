@@ -1,0 +1,85 @@
+// Undoes the encodings that can hide a credential. The input is any text at all, so unlike a strict
+// decoder, these pass over what they can't decode.
+
+// `form` is percent-encoding with + for a space, and `json` is the escapes of a JSON string.
+pub type Encoding = percent | form | json
+
+pub const all: List<Encoding> = [:percent, :form, :json]
+
+// Every character that these encodings write in place of another.
+pub const characters =
+  ascii_set_where(c => c is 'a'..='z' | 'A'..='Z' | '0'..='9' | '%' | '+' | '\\')
+
+// Calls `emit` with each decoded byte, and the start and end of the part of `text` that spells it.
+pub fn Encoding.each_byte(self, text: [u8], emit: fn(u8, Int, Int)) {
+  match self {
+    :percent => each_percent_byte(text, false, emit)
+    :form => each_percent_byte(text, true, emit)
+    :json => each_json_byte(text, emit)
+  }
+}
+
+pub fn Encoding.decode(self, text: [u8]) -> List<u8> {
+  var decoded = List<u8>()
+  decoded.reserve(text.size)
+  @each_byte(text, (byte, _, _) => decoded.push(byte))
+  decoded
+}
+
+fn each_percent_byte(text: [u8], plus_is_space: Bool, emit: fn(u8, Int, Int)) {
+  var at = 0
+  while at < text.size {
+    if text[at] == '%' and hex_at(text, at + 1, 2) is some(code) {
+      emit(u8(code), at, at + 3)
+      at += 3
+    } else {
+      emit(if plus_is_space and text[at] == '+' { ' ' } else { text[at] }, at, at + 1)
+      at += 1
+    }
+  }
+}
+
+fn each_json_byte(text: [u8], emit: fn(u8, Int, Int)) {
+  var at = 0
+  while at < text.size {
+    if text[at] == '\\' and json_escape_at(text, at) is some((char, size)) {
+      for byte in "{char}".bytes { emit(byte, at, at + size) }
+      at += size
+    } else {
+      emit(text[at], at, at + 1)
+      at += 1
+    }
+  }
+}
+
+// Returns the character that the backslash at `at` begins, and the size of its escape.
+fn json_escape_at(text: [u8], at: Int) -> (Char, Int)? {
+  if short_escape(try text.get(at + 1)) is some(byte) { return (Char(byte), 2) }
+
+  unit = try utf16_escape_at(text, at)
+  if Char.of(u32(unit)) is some(char) { return (char, 6) }
+
+  low = try utf16_escape_at(text, at + 6)
+  if unit >= 0xdc00 or low is not 0xdc00..=0xdfff { return none }
+  (try Char.of(u32(0x10000 + (unit - 0xd800) * 0x400 + (low - 0xdc00))), 12)
+}
+
+table short_escape(letter: u8) -> u8? {
+  '"'  => '"'
+  '\\' => '\\'
+  '/'  => '/'
+  'b'  => 8
+  'f'  => 12
+  'n'  => '\n'
+  'r'  => '\r'
+  't'  => '\t'
+  else => none
+}
+
+fn utf16_escape_at(text: [u8], at: Int) -> Int? {
+  if text.get(at) == '\\' and text.get(at + 1) == 'u' { hex_at(text, at + 2, 4) } else { none }
+}
+
+fn hex_at(text: [u8], at: Int, digits: Int) -> Int? {
+  (try text.slice(at, at + digits)).parse_digits(16)
+}

@@ -1,0 +1,17 @@
+import json
+
+fn decoded(encoding: Encoding, text: Str) -> Text { encoding.decode(text).utf8_lossy() }
+
+test decoded {
+  :percent, "a%2fb%2F+%C3%a9"            => "a/b/+é"
+  :percent, "%%41 %4 %zz %"              => "%A %4 %zz %"
+  :form, "a+b%2B"                        => "a b+"
+  :json, `\"\\n\/\n\u00e9\uD83D\ude00`   => "\"\\n/\né😀"
+  :json, `\x \u12 \ud83d \ude00\ud83d \` => `\x \u12 \ud83d \ude00\ud83d \`
+}
+
+test "what an encoder writes is decoded" (text: Text) {
+  expect decoded(:percent, text.bytes.percent_encode()) == text
+  expect decoded(:form, text.bytes.percent_encode(space_is_plus: true)) == text
+  expect decoded(:json, json.quote(text)) == "\"{text}\""
+}

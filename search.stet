@@ -1,0 +1,92 @@
+// Finds credentials that are encoded along with the text around them, or in more than one way. It
+// decodes the text in each way that it can, looks there, and maps what it finds back.
+
+import ./encodings { Encoding }
+import ./occurrences { Occurrence }
+
+// How many encodings may be wrapped around a value. Three reaches base64 in a URL in a JSON string,
+// and each one more would multiply the time that a search can take.
+const max_layers = 3
+
+type Search {
+  values: [Str],
+  shortest: Int,
+  has_space: Bool,
+  can_spell: [Bool; 256],  // Whether each byte can be part of a value, however it's encoded.
+}
+
+// Adds each place where one of `values` occurs in `text` under one or more encodings.
+pub fn add_encoded(edit found: List<Occurrence>, text: [u8], values: [Str]) {
+  shortest = values.map(value => value.size).min() else return
+  var can_spell = [false; 256]
+  for byte in 0..256 { can_spell[byte] = encodings.characters.has(u8(byte)) }
+  for value in values {
+    for byte in value.bytes { can_spell[byte] = true }
+  }
+
+  search = Search { values, shortest, has_space: can_spell[' '], can_spell }
+  found.append(search.find(text, 0))
+}
+
+// Searches a text that `layers` decodings have made. No occurrence crosses a byte that can't spell
+// a value, so it takes the stretches between those bytes one at a time. Most are too short to
+// search, above all in the noise that comes from decoding what wasn't encoded.
+fn Search.find(self, text: [u8], layers: Int) -> List<Occurrence> {
+  var found = List<Occurrence>(), start = 0
+  for end in 0..=text.size {
+    if end < text.size and @can_spell[text[end]] { continue }
+    if end - start >= @shortest {
+      for one in @find_in_stretch(text[start..end], layers) {
+        found.push(Occurrence { ..one, start: start + one.start, end: start + one.end })
+      }
+    }
+
+    start = end + 1
+  }
+
+  found
+}
+
+fn Search.find_in_stretch(self, stretch: [u8], layers: Int) -> List<Occurrence> {
+  var found = List<Occurrence>()
+  if layers > 0 {
+    for index, value in @values { occurrences.add_all(edit found, stretch, value, index) }
+  }
+
+  if layers == max_layers { return found }
+  for encoding in encodings.all {
+    if not @is_worth_decoding(stretch, encoding) { continue }
+    inner = @find(encoding.decode(stretch), layers + 1)
+    if not inner.is_empty() { found.append(locate(inner, stretch, encoding)) }
+  }
+
+  found
+}
+
+fn Search.is_worth_decoding(self, stretch: [u8], encoding: Encoding) -> Bool {
+  match encoding {
+    :percent => stretch.has('%')
+    :form => @has_space and stretch.has('+')
+    :json => stretch.has('\\')
+  }
+}
+
+// Turns places in the decoding of `text` into places in `text`.
+fn locate(take found: List<Occurrence>, text: [u8], encoding: Encoding) -> List<Occurrence> {
+  // A cover's starts and ends both rise, so one pass meets them all in order.
+  var located = occurrences.cover(found), at = 0, starts = 0, ends = 0
+  encoding.each_byte(text, (_, start, end) => {
+    if starts < located.size and located[starts].start == at {
+      located[starts].start = start
+      starts += 1
+    }
+
+    at += 1
+    if ends < located.size and located[ends].end == at {
+      located[ends].end = end
+      ends += 1
+    }
+  })
+
+  located
+}
