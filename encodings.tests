@@ -1,3 +1,4 @@
+import codec
 import json
 
 fn decoded(encoding: Encoding, text: Str) -> Text { encoding.decode(text).utf8_lossy() }
@@ -14,4 +15,11 @@ test "what an encoder writes is decoded" (text: Text) {
   expect decoded(:percent, text.bytes.percent_encode()) == text
   expect decoded(:form, text.bytes.percent_encode(space_is_plus: true)) == text
   expect decoded(:json, json.quote(text)) == "\"{text}\""
+}
+
+test "base64 is decoded wherever it begins in a run" (bytes: List<u8>) {
+  skip = each(0..4)
+  text = each(codec.base64(bytes), codec.base64_url(bytes), codec.base64_wrapped(bytes, 4))
+  decoding = Encoding.base64(skip).decode("x".repeat(skip) + text)
+  expect decoding == if text.contains("=") { bytes + [gap] } else { bytes }
 }

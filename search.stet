@@ -8,6 +8,13 @@ import ./occurrences { Occurrence }
 // and each one more would multiply the time that a search can take.
 const max_layers = 3
 
+// Ordinary words, read as base64, often hold a given byte or two. So a value that's shorter than
+// this isn't looked for inside the base64 of something longer.
+const min_size_in_base64 = 3
+
+// The decodings that have led to a text.
+data Layers { count: Int = 0, has_base64: Bool = false }
+
 type Search {
   values: [Str],
   shortest: Int,
@@ -25,13 +32,13 @@ pub fn add_encoded(edit found: List<Occurrence>, text: [u8], values: [Str]) {
   }
 
   search = Search { values, shortest, has_space: can_spell[' '], can_spell }
-  found.append(search.find(text, 0))
+  found.append(search.find(text, Layers {}))
 }
 
-// Searches a text that `layers` decodings have made. No occurrence crosses a byte that can't spell
-// a value, so it takes the stretches between those bytes one at a time. Most are too short to
-// search, above all in the noise that comes from decoding what wasn't encoded.
-fn Search.find(self, text: [u8], layers: Int) -> List<Occurrence> {
+// No occurrence crosses a byte that can't spell a value, so this takes the stretches between those
+// bytes one at a time. Most are too short to search, above all in the noise that comes from
+// decoding what wasn't encoded.
+fn Search.find(self, text: [u8], layers: Layers) -> List<Occurrence> {
   var found = List<Occurrence>(), start = 0
   for end in 0..=text.size {
     if end < text.size and @can_spell[text[end]] { continue }
@@ -47,16 +54,20 @@ fn Search.find(self, text: [u8], layers: Int) -> List<Occurrence> {
   found
 }
 
-fn Search.find_in_stretch(self, stretch: [u8], layers: Int) -> List<Occurrence> {
+fn Search.find_in_stretch(self, stretch: [u8], layers: Layers) -> List<Occurrence> {
   var found = List<Occurrence>()
-  if layers > 0 {
-    for index, value in @values { occurrences.add_all(edit found, stretch, value, index) }
+  if layers.count > 0 {
+    for index, value in @values {
+      if layers.has_base64 and value.size < min_size_in_base64 { continue }
+      occurrences.add_all(edit found, stretch, value, index)
+    }
   }
 
-  if layers == max_layers { return found }
+  if layers.count == max_layers { return found }
   for encoding in encodings.all {
     if not @is_worth_decoding(stretch, encoding) { continue }
-    inner = @find(encoding.decode(stretch), layers + 1)
+    has_base64 = layers.has_base64 or encoding is :base64(_)
+    inner = @find(encoding.decode(stretch), Layers { count: layers.count + 1, has_base64 })
     if not inner.is_empty() { found.append(locate(inner, stretch, encoding)) }
   }
 
@@ -68,6 +79,7 @@ fn Search.is_worth_decoding(self, stretch: [u8], encoding: Encoding) -> Bool {
     :percent => stretch.has('%')
     :form => @has_space and stretch.has('+')
     :json => stretch.has('\\')
+    :base64(skip) => (stretch.size - skip) * 3 >= @shortest * 4
   }
 }
 
