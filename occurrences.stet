@@ -5,6 +5,9 @@ pub data Occurrence { start: Int, end: Int, credential: Int }
 
 // Adds each place where `spelling` occurs in `text`, including places that overlap.
 pub fn add_all(edit found: List<Occurrence>, text: [u8], spelling: [u8], credential: Int) {
+  claim found.size >= old found.size
+  claim if text.contains(spelling) { found.size > old found.size }
+
   var from = 0
   while from <= text.size {
     start = from + (text[from..].find_bytes(spelling) else break)

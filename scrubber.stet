@@ -1,5 +1,6 @@
 // Holds the registered credentials, and replaces them with markers.
 
+import codec { Base64Options }
 import ./forms { Form }
 import ./occurrences { Occurrence }
 import ./search
@@ -14,7 +15,9 @@ pub type Label = Text where not it.is_empty() and it.bytes.all(c => label_charac
 // Only this module can look inside, and even a debug trace shows just the type.
 sealed Hidden
 
-type Credential { label: Label, value: Hidden<Text> }
+type Credential { label: Label, hidden: Hidden<Text> }
+
+fn Credential.value(self) -> Str { reveal @hidden }
 
 pub type Scrubber { credentials: List<Credential> }
 
@@ -40,30 +43,57 @@ pub Leak is Shown {
 
 pub fn marker(label: Str) -> Text { "__SCRUBBED_{label}__" }
 
+// The forms that SPEC.md lists, written out here so that a slip in forms.stet can't change them.
+pub spec fn shows(bytes: [u8], value: [u8]) -> Bool {
+  bytes.contains(value)
+    or bytes.contains(codec.base64_with(value, Base64Options { url: false, padded: true }))
+    or bytes.contains(codec.base64_with(value, Base64Options { url: false, padded: false }))
+    or bytes.contains(codec.base64_with(value, Base64Options { url: true, padded: true }))
+    or bytes.contains(codec.base64_with(value, Base64Options { url: true, padded: false }))
+    or bytes.contains(value.percent_encode())
+}
+
+pub spec fn Scrubber.has(self, value: [u8]) -> Bool {
+  any credential in @credentials { credential.value().bytes == value }
+}
+
+pub spec fn Scrubber.is_clean(self, bytes: [u8]) -> Bool {
+  every credential in @credentials { not shows(bytes, credential.value()) }
+}
+
 pub fn Scrubber.new() -> Scrubber { Scrubber { credentials: [] } }
 
 // Registers a credential. A label can have several values, as a session cookie that's renewed does,
 // but a value has only one label, or its marker would depend on the order of these calls.
 pub fn Scrubber.register(edit self, label: Str, value: Str) fails RegisterError {
+  claim if succeeds { @has(value) }
+  claim every other: List<u8> {
+    if (old self).has(other) { @has(other) }
+  }
+
   checked = Label.of(copy label) else fail :bad_label
   if value.is_empty() { fail :empty_value(checked) }
-  if @credentials.first_where(known => reveal known.value == value) is some(known) {
+  if @credentials.first_where(known => known.value() == value) is some(known) {
     if known.label != label { fail :already_registered(known.label) }
     return
   }
 
-  @credentials.push(Credential { label: checked, value: Hidden(copy value) })
+  @credentials.push(Credential { label: checked, hidden: Hidden(copy value) })
 }
 
 // Replaces each credential in `text` with its marker. Fails if one would still be there, which
 // happens when a marker spells it, alone or with what's beside it.
 pub fn Scrubber.scrub(self, text: Str) -> Text fails Leak {
+  claim if succeeds { @is_clean(result) }
+
   // A value is whole characters, and an occurrence of it is too.
   @scrub_bytes(text).into_text() else panic("scrubbing split a character")
 }
 
 // Like `scrub`, for data that needn't be text.
 pub fn Scrubber.scrub_bytes(self, bytes: [u8]) -> List<u8> fails Leak {
+  claim if succeeds { @is_clean(result) }
+
   found = @find(bytes)
   if found.is_empty() { return copy bytes }
 
@@ -74,24 +104,48 @@ pub fn Scrubber.scrub_bytes(self, bytes: [u8]) -> List<u8> fails Leak {
 
 // Fails if `bytes` has a credential in it.
 pub fn Scrubber.check(self, bytes: [u8]) fails Leak {
+  claim if succeeds { @is_clean(bytes) }
+
   if @find(bytes).first() is some(first) {
     fail Leak { label: @credentials[first.credential].label }
   }
 }
 
 fn Scrubber.find(self, bytes: [u8]) -> List<Occurrence> {
+  claim if result.is_empty() { @is_clean(bytes) }
+
   var found = List<Occurrence>()
 
   // Raw values come first, so a credential that's also a form of another keeps its own marker.
-  for form in Form.all {
-    for index, credential in @credentials {
-      occurrences.add_all(edit found, bytes, form.of(reveal credential.value), index)
+  for done, form in Form.all {
+    invariant if found.is_empty() {
+      every earlier in Form.all[..done] { @lacks(bytes, earlier) }
     }
+
+    found.append(@find_form(bytes, form))
   }
 
   var values = List<Str>()
-  for credential in @credentials { values.push(reveal credential.value) }
-  search.add_encoded(edit found, bytes, values)
+  for credential in @credentials { values.push(credential.value()) }
+  found + search.find_encoded(bytes, values)
+}
+
+spec fn Scrubber.lacks(self, bytes: [u8], form: Form) -> Bool {
+  every credential in @credentials { not bytes.contains(form.of(credential.value())) }
+}
+
+fn Scrubber.find_form(self, bytes: [u8], form: Form) -> List<Occurrence> {
+  claim if result.is_empty() { @lacks(bytes, form) }
+
+  var found = List<Occurrence>()
+  for index, credential in @credentials {
+    invariant if found.is_empty() {
+      every earlier in @credentials[..index] { not bytes.contains(form.of(earlier.value())) }
+    }
+
+    occurrences.add_all(edit found, bytes, form.of(credential.value()), index)
+  }
+
   found
 }
 

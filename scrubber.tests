@@ -1,3 +1,5 @@
+import codec
+
 pub fn scrubber_of(credentials: [(Str, Str)]) -> Scrubber {
   var scrubber = Scrubber.new()
   for (label, value) in credentials { scrubber.register(label, value) }
@@ -62,4 +64,54 @@ test "a credential that's another's base64 keeps its own marker, in either order
   b = ("encoded", "aHVudGVy")
   scrubber = if each(true, false) { scrubber_of([a, b]) } else { scrubber_of([b, a]) }
   expect scrubber.scrub("hunter aHVudGVy") == "__SCRUBBED_password__ __SCRUBBED_encoded__"
+}
+
+// The forms of SPEC.md, made without the package's help.
+pub fn forms_of(value: Str) -> List<Text> {
+  padded = codec.base64(value)
+  url_safe = padded.replace("+", "-").replace("/", "_")
+  var percent = ""
+  for byte in value.bytes {
+    is_kept = byte.is_letter() or byte.is_digit() or "-._~".has(byte)
+    percent.add(if is_kept { "{Char(byte)}" } else { "%{codec.hex([byte]).upper_ascii()}" })
+  }
+
+  [copy value, padded, padded.replace("=", ""), url_safe, url_safe.replace("=", ""), percent]
+}
+
+type Value = Text where not it.is_empty()
+type FormIndex = Int where 0 <= it < 6
+type Piece = filler(Text) | first(FormIndex) | second(FormIndex) | marker
+
+test "whatever is run together, no form survives and a second scrub changes nothing" (
+  first: Value,
+  second: Value,
+  pieces: List<Piece>,
+) {
+  scrubber = scrubber_of([("a", first), (if first == second { "a" } else { "b" }, second)])
+  text = pieces
+    .map(piece => match piece {
+      :filler(filler) => filler
+      :first(form) => forms_of(first)[form]
+      :second(form) => forms_of(second)[form]
+      :marker => marker("a")
+    })
+    .join("")
+
+  // A short value can well be part of a marker. The next test has one that can't be refused.
+  scrubbed = scrubber.scrub(text) catch _ { return }
+  for form in forms_of(first) + forms_of(second) { expect not scrubbed.contains(form) }
+  expect scrubber.scrub(scrubbed) == scrubbed
+}
+
+test "only the credential changes" (ending: Text, pieces: List<(Text, FormIndex?)>) {
+  // The value is computed, since a string in this file could be drawn as a filler.
+  value = "{codec.hex([0x9f, 0x3c, 0xe1, 0x7b])}?~>{ending}"
+  var text = "", expected = ""
+  for (filler, form) in pieces {
+    text.add("{filler}<{if form is some(index) { forms_of(value)[index] } else { "" }}>")
+    expected.add("{filler}<{if form is none { "" } else { "__SCRUBBED_key__" }}>")
+  }
+
+  expect scrubber_of([("key", value)]).scrub(text) == expected
 }

@@ -22,9 +22,9 @@ type Search {
   can_spell: [Bool; 256],  // Whether each byte can be part of a value, however it's encoded.
 }
 
-// Adds each place where one of `values` occurs in `text` under one or more encodings.
-pub fn add_encoded(edit found: List<Occurrence>, text: [u8], values: [Str]) {
-  shortest = values.map(value => value.size).min() else return
+// Returns the places where one of `values` occurs in `text` under one or more encodings.
+pub fn find_encoded(text: [u8], values: [Str]) -> List<Occurrence> {
+  shortest = values.map(value => value.size).min() else return []
   var can_spell = [false; 256]
   for byte in 0..256 { can_spell[byte] = encodings.characters.has(u8(byte)) }
   for value in values {
@@ -32,7 +32,7 @@ pub fn add_encoded(edit found: List<Occurrence>, text: [u8], values: [Str]) {
   }
 
   search = Search { values, shortest, has_space: can_spell[' '], can_spell }
-  found.append(search.find(text, Layers {}))
+  search.find(text, Layers {})
 }
 
 // No occurrence crosses a byte that can't spell a value, so this takes the stretches between those
@@ -43,6 +43,7 @@ fn Search.find(self, text: [u8], layers: Layers) -> List<Occurrence> {
   for end in 0..=text.size {
     if end < text.size and @can_spell[text[end]] { continue }
     if end - start >= @shortest {
+      // allow(may-not-terminate): each round adds a layer, and `max_layers` limits those.
       for one in @find_in_stretch(text[start..end], layers) {
         found.push(Occurrence { ..one, start: start + one.start, end: start + one.end })
       }
@@ -63,7 +64,7 @@ fn Search.find_in_stretch(self, stretch: [u8], layers: Layers) -> List<Occurrenc
     }
   }
 
-  if layers.count == max_layers { return found }
+  if layers.count >= max_layers { return found }
   for encoding in encodings.all {
     if not @is_worth_decoding(stretch, encoding) { continue }
     has_base64 = layers.has_base64 or encoding is :base64(_)
