@@ -1,0 +1,54 @@
+// A request and its reply, and how they're scrubbed.
+
+import ./scrubber { Leak, Scrubber }
+
+// Names and values, in order. A name may repeat, as set-cookie does.
+pub type Headers = List<(Text, Text)>
+
+pub data Request { method: Text = "GET", url: Text, headers: Headers = [], body: List<u8> = [] }
+pub data Reply { status: u16 = 200, headers: Headers = [], body: List<u8> = [] }
+pub data Exchange { request: Request, reply: Reply }
+
+// Each part is scrubbed before it's put in a file's format, where a marker could break that format.
+pub fn scrub(exchange: Exchange, scrubber: Scrubber) -> Exchange fails Leak {
+  Exchange { request, reply } = exchange
+  (request_headers, request_body) = scrub_content(request.headers, request.body, scrubber)
+  (reply_headers, reply_body) = scrub_content(reply.headers, reply.body, scrubber)
+  Exchange {
+    request: Request {
+      method: scrubber.scrub(request.method),
+      url: scrubber.scrub(request.url),
+      headers: request_headers,
+      body: request_body,
+    },
+    reply: Reply { status: reply.status, headers: reply_headers, body: reply_body },
+  }
+}
+
+fn scrub_content(headers: Headers, body: [u8], scrubber: Scrubber) -> (Headers, List<u8>) {
+  scrubbed_body = scrubber.scrub_bytes(body)
+  var scrubbed_headers = Headers()
+  for (name, value) in headers {
+    // The old length would be wrong in a replay, and would give away the credential's.
+    is_stale = scrubbed_body.size != body.size and name.equals_no_case_ascii("content-length")
+    scrubbed_value = if is_stale { "{scrubbed_body.size}" } else { scrubber.scrub(value) }
+    scrubbed_headers.push((scrubber.scrub(name), scrubbed_value))
+  }
+
+  (scrubbed_headers, scrubbed_body)
+}
+
+// Whether either body is compressed, so that no search would see a credential in it.
+pub fn is_compressed(exchange: Exchange) -> Bool {
+  has_compressed_body(exchange.request.headers, exchange.request.body)
+    or has_compressed_body(exchange.reply.headers, exchange.reply.body)
+}
+
+// Some clients unpack a body and keep its header, so a body that's text counts as unpacked.
+fn has_compressed_body(headers: Headers, body: [u8]) -> Bool {
+  names_an_encoding = headers.any(
+    ((name, value)) => name.equals_no_case_ascii("content-encoding")
+      and not value.trim().equals_no_case_ascii("identity")
+  )
+  names_an_encoding and body.utf8() is none
+}

@@ -1,0 +1,38 @@
+import ./scrubber { scrubber_of }
+
+fn exchange_with(text: Str) -> Exchange {
+  headers: Headers = [("x-{text}", "a"), ("cookie", "id={text}")]
+  Exchange {
+    request: Request { method: "M{text}", url: "/?k={text}", headers, body: concat(["<{text}>"]) },
+    reply: Reply { status: 201, headers, body: concat([[0xff], text]) },
+  }
+}
+
+test "every part of an exchange is scrubbed" {
+  expect scrub(exchange_with("tok-123"), scrubber_of([("key", "tok-123")]))
+    == exchange_with("__SCRUBBED_key__")
+}
+
+test "content-length follows a body that changed, and no other" {
+  request = Request { url: "/", headers: [("content-length", "99")], body: "plain".bytes }
+  reply = Reply { headers: [("Content-Length", "7")], body: "tok-123".bytes }
+  scrubbed = scrub(Exchange { request, reply }, scrubber_of([("key", "tok-123")]))
+  expect scrubbed.request == request
+  expect scrubbed.reply.headers == [("Content-Length", "16")]
+}
+
+fn counts_as_compressed(name: Str, value: Str, body: [u8]) -> Bool {
+  request = Request { url: "/", headers: [(name, value)], body }
+  reply = Reply { headers: [(name, value)], body }
+  in_request = is_compressed(Exchange { request, reply: Reply {} })
+  expect is_compressed(Exchange { request: Request { url: "/" }, reply }) == in_request
+  in_request
+}
+
+test counts_as_compressed {
+  "Content-Encoding", "gzip", [0x1f, 0x8b] => true
+  "content-encoding", "gzip", "unpacked"   => false
+  "content-encoding", "br", []             => false
+  "content-encoding", "identity", [0xff]   => false
+  "accept-encoding", "gzip", [0xff]        => false
+}
