@@ -2,6 +2,10 @@
 
 pub module
 
+part folder
+
+import grants
+import system { FsError }
 import ./scrubber
 
 pub type Scrubber = scrubber.Scrubber
