@@ -14,4 +14,12 @@
 4. Scrubbing a scrubbed text changes nothing.
 5. A marker depends only on its label, so a credential has the same marker in every fixture.
 6. Recording writes only inside the fixture folder.
-7. The package never prints a credential, even in an error.
+7. The package never prints a credential, even in an error, unless I put it in a label.
+
+## Other rules
+- Where credentials overlap, every byte of each is replaced. One that's wholly inside others gets no
+  marker of its own.
+- Where one credential is exactly a form of another, its own label's marker is used.
+- If scrubbing changes a body's size, its `content-length` header is changed to match.
+- A body counts as compressed if it has a `content-encoding` other than `identity` and isn't UTF-8.
+- Saving replaces the whole fixture, and creates the fixture folder if it's missing.

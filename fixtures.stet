@@ -2,16 +2,24 @@
 
 pub module
 
-part folder
+part errors, folder, recorder
 
 import grants
 import system { FsError }
-import ./scrubber
+import ./exchanges { Exchange }
+import ./fixture_file
+import ./scrubber as scrubbing
 
-pub type Scrubber = scrubber.Scrubber
-pub type Label = scrubber.Label
-pub type RegisterError = scrubber.RegisterError
-pub type Leak = scrubber.Leak
+// The recorder's checks can't be bypassed.
+claim never uses FixtureFolder.save except [Recorder.save]
+
+pub type Scrubber = scrubbing.Scrubber
+pub type Label = scrubbing.Label
+pub type RegisterError = scrubbing.RegisterError
+pub type Leak = scrubbing.Leak
+pub type Request = exchanges.Request
+pub type Reply = exchanges.Reply
+pub type Headers = exchanges.Headers
 
 // Returns the text that replaces each credential that has this label.
-pub fn marker(label: Str) -> Text { scrubber.marker(label) }
+pub fn marker(label: Str) -> Text { scrubbing.marker(label) }

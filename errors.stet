@@ -1,0 +1,31 @@
+// Why a fixture wasn't saved or replayed.
+
+part of fixtures
+
+// `file` is the fixture's name, with any credential in it scrubbed.
+pub data FixtureError { file: Text, problem: Problem }
+
+pub type Problem = leak(Label) | compressed_body | bad_name | folder(FsError) | no_answer
+
+pub FixtureError is Shown {
+  fn text(self) -> Text {
+    reason = match @problem {
+      :leak(label) => "the value of {label} would survive scrubbing"
+      :compressed_body => "a compressed body can't be scrubbed, so unpack it before it's captured"
+      :bad_name => "a fixture's name has to be that of one file, with no folder"
+      :folder(cause) => "{cause}"
+      :no_answer => "the fixture folder didn't answer"
+    }
+
+    "fixture {@file}: {reason}"
+  }
+}
+
+fn fixture_error(file: Str, take problem: Problem, scrubber: Scrubber) -> FixtureError {
+  FixtureError { file: printable(file, scrubber), problem }
+}
+
+// Errors end up in logs, so they mustn't quote a credential either.
+fn printable(text: Str, scrubber: Scrubber) -> Text {
+  scrubber.scrub(text) catch leak { "(withheld, since it has the value of {leak.label})" }
+}

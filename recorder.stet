@@ -1,0 +1,60 @@
+// Captures exchanges, and saves them as a fixture.
+
+part of fixtures
+
+// What was captured still has its credentials, so it's kept from debug traces as they are.
+sealed Unscrubbed
+
+// Exchanges stay in memory, as they were, until they're saved. So a credential that only a reply
+// reveals, such as a session cookie, can be registered after it was captured.
+pub type Recorder { captured: Unscrubbed<List<Exchange>> }
+
+pub fn Recorder.new() -> Recorder { Recorder { captured: Unscrubbed(List<Exchange>()) } }
+
+pub fn Recorder.capture(edit self, take request: Request, take reply: Reply) {
+  reveal @captured.push(Exchange { request, reply })
+}
+
+// Scrubs all that has been captured, and saves it in the fixture folder as `file`.
+pub fn Recorder.save(self, file: Str, scrubber: Scrubber) fails FixtureError
+    uses FixtureFolder.save {
+  claim before FixtureFolder.save(name, contents) {
+    name == file and scrubber.is_clean(name) and scrubber.is_clean(contents)
+  }
+
+  claim if fails FixtureError { problem: :leak(_) | :compressed_body | :bad_name, .. } {
+    FixtureFolder.save never called
+  }
+
+  claim if succeeds { FixtureFolder.save returned :saved }
+
+  name = FileName.of(copy file) else fail fixture_error(file, :bad_name, scrubber)
+  if (reveal @captured).any(exchanges.is_compressed) {
+    fail fixture_error(file, :compressed_body, scrubber)
+  }
+
+  contents = @scrubbed_contents(name, scrubber) catch leak {
+    fail fixture_error(file, :leak(leak.label), scrubber)
+  }
+
+  match FixtureFolder.save(name, contents) {
+    :saved => {}
+    :failed(cause) => fail fixture_error(file, :folder(cause), scrubber)
+    :timed_out | :canceled | :malformed => fail fixture_error(file, :no_answer, scrubber)
+  }
+}
+
+fn Recorder.scrubbed_contents(self, name: FileName, scrubber: Scrubber) -> Text fails Leak {
+  claim if succeeds { scrubber.is_clean(name) and scrubber.is_clean(result) }
+
+  // The name reaches the disk too.
+  scrubber.check(name)
+
+  var scrubbed = List<Exchange>()
+  for exchange in reveal @captured { scrubbed.push(exchanges.scrub(exchange, scrubber)) }
+
+  // The format's own words and escapes could spell a value, so check the very bytes to be written.
+  contents = fixture_file.encode(scrubbed)
+  scrubber.check(contents)
+  contents
+}

@@ -1,0 +1,116 @@
+import codec
+import grants
+import sim
+import system { FakeDisk }
+import tasks
+import ./scrubber { forms_of, scrubber_of }
+
+with FixtureFolder = FakeFolder {}, Fs, Disk, FileInfo, FileControl = FakeDisk.new()
+
+const password = "p?~ss/w\"rd>"
+
+fn recorder_of(body: [u8]) -> Recorder {
+  var recorder = Recorder.new()
+  recorder.capture(Request { url: "/" }, Reply { body })
+  recorder
+}
+
+test "a fixture has markers where the credentials were" {
+  var recorder = Recorder.new(), scrubber = scrubber_of([("password", password)])
+  recorder.capture(
+    Request {
+      url: "/login",
+      headers: [("authorization", "Basic {codec.base64("an:{password}")}")],
+    },
+    Reply {
+      headers: [("set-cookie", "id=s-77a1")],
+      body: forms_of(password).join(" ").into_bytes(),
+    },
+  )
+
+  scrubber.register("session", "s-77a1")  // Only the reply revealed it.
+  recorder.save("login.json", scrubber)
+
+  saved = FixtureFolder.text("login.json") else panic("it wasn't saved")
+  expect saved.contains(`"Basic YW46__SCRUBBED_password__"`)
+  expect saved.contains(`"id=__SCRUBBED_session__"`)
+  expect saved.count("__SCRUBBED_password__") == 7
+  for form in forms_of(password) + forms_of("s-77a1") { expect not saved.contains(form) }
+}
+
+test "a value that would survive is refused by label and file, and the old fixture stays" {
+  // These are spelled by the marker, a word of the format, its escapes and its base64.
+  (value, body) = each(
+    ("SCRUBBED", concat(["SCRUBBED"])),
+    ("status", concat([""])),
+    ("nonce", concat(["\nonce"])),
+    ("//79", concat([[0xff, 0xfe, 0xfd]])),
+  )
+
+  recorder_of("old").save("a.json", Scrubber.new())
+  before = FixtureFolder.files
+  scrubber = scrubber_of([("other", "tok-123"), ("key", value)])
+  expect recorder_of(body).save("a.json", scrubber) fails FixtureError {
+    file: "a.json",
+    problem: :leak("key"),
+  }
+
+  expect FixtureFolder.files == before
+}
+
+fn refusal(recorder: Recorder, file: Str, value: Str) -> Text {
+  recorder.save(file, scrubber_of([("key", value)])) catch e { return "{e}" }
+  "saved"
+}
+
+test "a credential in the file's name is refused, and isn't quoted" {
+  expect refusal(Recorder.new(), "tok-123.json", "tok-123")
+    == "fixture __SCRUBBED_key__.json: the value of key would survive scrubbing"
+  expect refusal(Recorder.new(), "../tok-123", "tok-123")
+    == "fixture ../__SCRUBBED_key__: a fixture's name has to be that of one file, with no folder"
+  expect not refusal(Recorder.new(), "SCRUBBED.json", "SCRUBBED").contains("SCRUBBED")
+  expect FixtureFolder.save never called
+}
+
+test "a compressed body is refused" {
+  var recorder = recorder_of("plain")
+  reply = Reply { headers: [("content-encoding", "gzip")], body: [0x1f, 0x8b] }
+  recorder.capture(Request { url: "/" }, reply)
+  expect recorder.save("a.json", Scrubber.new()) fails FixtureError {
+    file: "a.json",
+    problem: :compressed_body,
+  }
+
+  expect FixtureFolder.save never called
+}
+
+test "a folder that fails is reported" {
+  FixtureFolder.save.answer_next(each(:timed_out, :canceled, :malformed))
+  expect Recorder.new().save("a", Scrubber.new()) fails FixtureError { problem: :no_answer, .. }
+  FixtureFolder.failure = :full
+  expect Recorder.new().save("a", Scrubber.new()) fails FixtureError { problem: :folder(:full), .. }
+}
+
+fn disk_has_no_credential() -> Bool {
+  forms = forms_of(password)
+  Fs.files.all((_, contents) => not forms.any(form => contents.contains(form)))
+}
+
+test "saves that race, fail and crash leave a whole fixture, and never a credential" {
+  scrubber = scrubber_of([("password", password)])
+  with FixtureFolder = DiskFolder.new(grants.fake_folder()) {
+    recorder_of("0 {password}").save("a.json", scrubber)
+    always(disk_has_no_credential, () => {
+      simulate(() => sim.with_crashes(() => {
+        _ = tasks.map([1, 2], number => {
+          recorder_of("{number} {forms_of(password)[number]}").save("a.json", scrubber) catch _ {}
+        })
+      }))
+
+      Disk.restart(Sim.below(9))
+    })
+  }
+
+  [exchange] = fixture_file.decode(Fs.files["a.json"]) else panic("it should have one exchange")
+  expect exchange.reply.body[1..] == " __SCRUBBED_password__".bytes
+}
