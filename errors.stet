@@ -5,7 +5,14 @@ part of fixtures
 // `file` is the fixture's name, with any credential in it scrubbed.
 pub data FixtureError { file: Text, problem: Problem }
 
-pub type Problem = leak(Label) | compressed_body | bad_name | folder(FsError) | no_answer
+pub type Problem =
+  | leak(Label)
+  | compressed_body
+  | bad_name
+  | damaged(why: Text)
+  | not_recorded(request: Text)
+  | folder(FsError)
+  | no_answer
 
 pub FixtureError is Shown {
   fn text(self) -> Text {
@@ -13,6 +20,8 @@ pub FixtureError is Shown {
       :leak(label) => "the value of {label} would survive scrubbing"
       :compressed_body => "a compressed body can't be scrubbed, so unpack it before it's captured"
       :bad_name => "a fixture's name has to be that of one file, with no folder"
+      :damaged(why) => "it isn't a valid fixture: {why}"
+      :not_recorded(request) => "it has no unused reply to {request} with that body"
       :folder(cause) => "{cause}"
       :no_answer => "the fixture folder didn't answer"
     }

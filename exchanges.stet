@@ -11,17 +11,18 @@ pub data Exchange { request: Request, reply: Reply }
 
 // Each part is scrubbed before it's put in a file's format, where a marker could break that format.
 pub fn scrub(exchange: Exchange, scrubber: Scrubber) -> Exchange fails Leak {
-  Exchange { request, reply } = exchange
-  (request_headers, request_body) = scrub_content(request.headers, request.body, scrubber)
-  (reply_headers, reply_body) = scrub_content(reply.headers, reply.body, scrubber)
-  Exchange {
-    request: Request {
-      method: scrubber.scrub(request.method),
-      url: scrubber.scrub(request.url),
-      headers: request_headers,
-      body: request_body,
-    },
-    reply: Reply { status: reply.status, headers: reply_headers, body: reply_body },
+  (headers, body) = scrub_content(exchange.reply.headers, exchange.reply.body, scrubber)
+  reply = Reply { status: exchange.reply.status, headers, body }
+  Exchange { request: scrub_request(exchange.request, scrubber), reply }
+}
+
+pub fn scrub_request(request: Request, scrubber: Scrubber) -> Request fails Leak {
+  (headers, body) = scrub_content(request.headers, request.body, scrubber)
+  Request {
+    method: scrubber.scrub(request.method),
+    url: scrubber.scrub(request.url),
+    headers,
+    body,
   }
 }
 

@@ -2,7 +2,7 @@
 
 pub module
 
-part errors, folder, recorder
+part errors, folder, recorder, replay
 
 import grants
 import system { FsError }

@@ -1,0 +1,51 @@
+// Answers requests from a fixture, with no service to call.
+
+part of fixtures
+
+// What a request has to share with a recorded one. Headers are left out, since dates, trace ids and
+// the like differ from run to run.
+data RequestKey { method: Text, url: Text, body: List<u8> }
+
+fn RequestKey.of(request: Request) -> RequestKey {
+  RequestKey { method: request.method, url: request.url, body: request.body }
+}
+
+pub type Replay { file: Text, scrubber: Scrubber, unused: Map<RequestKey, Deque<Reply>> }
+
+// Loads a fixture. Requests will be scrubbed before they're matched, so `scrubber` should have the
+// stand-ins that the test sends, under the labels that the real credentials had.
+pub fn Replay.load(file: Str, take scrubber: Scrubber) -> Replay fails FixtureError
+    uses FixtureFolder.load {
+  name = FileName.of(copy file) else fail fixture_error(file, :bad_name, scrubber)
+  contents = match FixtureFolder.load(name) {
+    :found(found) => found
+    :failed(cause) => fail fixture_error(file, :folder(cause), scrubber)
+    :timed_out | :canceled | :malformed => fail fixture_error(file, :no_answer, scrubber)
+  }
+
+  recorded = fixture_file.decode(contents) catch e {
+    fail fixture_error(file, :damaged(printable("{e}", scrubber)), scrubber)
+  }
+
+  var unused = Map<RequestKey, Deque<Reply>>()
+  for exchange in take recorded {
+    unused.get_or_insert(RequestKey.of(exchange.request), Deque()).push_back(exchange.reply)
+  }
+
+  Replay { file, scrubber, unused }
+}
+
+// Returns the first unused reply that was recorded for this method, URL and body.
+pub fn Replay.reply_to(edit self, request: Request) -> Reply fails FixtureError {
+  scrubbed = exchanges.scrub_request(Request { ..request, headers: [] }, @scrubber) catch leak {
+    fail fixture_error(@file, :leak(leak.label), @scrubber)
+  }
+
+  if edit @unused.get(RequestKey.of(scrubbed)) is some(replies)
+      and replies.pop_front() is some(reply) {
+    return reply
+  }
+
+  description = printable("{request.method} {request.url}", @scrubber)
+  fail fixture_error(@file, :not_recorded(description), @scrubber)
+}

@@ -1,0 +1,68 @@
+import ./scrubber { scrubber_of }
+
+with FixtureFolder = FakeFolder {}
+
+fn replay_of(exchanges: [(Request, Reply)]) -> Replay {
+  var recorder = Recorder.new()
+  for (request, reply) in exchanges { recorder.capture(request, reply) }
+  recorder.save("a.json", scrubber_of([("key", "real/key+1")]))
+  Replay.load("a.json", scrubber_of([("key", "a stand-in")]))
+}
+
+test "a request with a stand-in gets the reply that the real credential got" {
+  real = Request { url: "/?k=real%2Fkey%2B1", headers: [("date", "1")], body: "real/key+1".bytes }
+  var replay = replay_of([(real, Reply { status: 201, body: "hello real/key+1".bytes })])
+  request = Request { url: "/?k=a%20stand-in", headers: [("date", "2")], body: "a stand-in".bytes }
+  expect replay.reply_to(request) == Reply { status: 201, body: "hello __SCRUBBED_key__".bytes }
+}
+
+test "a marker from a reply can be sent back" {
+  var replay = replay_of([(Request { url: "/real%2Fkey%2B1" }, Reply { status: 204 })])
+  expect replay.reply_to(Request { url: "/{marker("key").bytes.percent_encode()}" }).status == 204
+}
+
+type Call = plain | other_method | other_url | other_body
+
+fn Call.request(self) -> Request {
+  match self {
+    :plain => Request { url: "/a" }
+    :other_method => Request { method: "PUT", url: "/a" }
+    :other_url => Request { url: "/b" }
+    :other_body => Request { url: "/a", body: [0xff] }
+  }
+}
+
+test "each reply is used once, in order" (recorded: List<(Call, u16)>, calls: List<Call>) {
+  var replay = replay_of(recorded.map(((call, status)) => (call.request(), Reply { status })))
+  var model = copy recorded
+  for call in calls {
+    if model.find_where(entry => entry.0 == call) is some(at) {
+      expect replay.reply_to(call.request()).status == model.remove(at).1
+    } else {
+      expect replay.reply_to(call.request()) fails FixtureError { problem: :not_recorded(_), .. }
+    }
+  }
+}
+
+test "a request that can't be answered isn't quoted with its credential" {
+  var replay = replay_of([])
+  expect replay.reply_to(Request { url: "/?k=a+stand-in" }) fails FixtureError {
+    file: "a.json",
+    problem: :not_recorded("GET /?k=__SCRUBBED_key__"),
+  }
+
+  replay = Replay.load("a.json", scrubber_of([("key", "SCRUBBED")]))
+  expect replay.reply_to(Request { url: "/SCRUBBED" }) fails FixtureError {
+    problem: :leak("key"),
+    ..,
+  }
+}
+
+test "a fixture that can't be loaded says why" {
+  FixtureFolder.files["cut.json"] = copy `{"exchanges":[`.bytes
+  expect Replay.load("cut.json", Scrubber.new()) fails FixtureError { problem: :damaged(_), .. }
+  expect Replay.load("a.json", Scrubber.new()) fails FixtureError { problem: :folder(:missing), .. }
+  expect Replay.load("../a.json", Scrubber.new()) fails FixtureError { problem: :bad_name, .. }
+  FixtureFolder.load.answer_next(:timed_out)
+  expect Replay.load("cut.json", Scrubber.new()) fails FixtureError { problem: :no_answer, .. }
+}
