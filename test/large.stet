@@ -1,0 +1,54 @@
+// Records and replays bodies of 16 MiB, the most that std's HTTP client accepts by default, on the
+// real disk.
+
+import codec
+import fixtures { DiskFolder, FixtureFolder, Recorder, Replay, Reply, Request, Scrubber }
+import grants
+import io
+import random
+
+const size = 16 << 20
+const token = "tok/8f3a+c41d 07be"
+
+fn noise(count: Int) -> List<u8> {
+  var rng = random.new(1)
+  List.filled_by(count, _ => u8(rng.below(256)))
+}
+
+fn filled_with(unit: Str) -> Text { unit.repeat(size / unit.size) }
+
+fn scrubber_of_ten() -> Scrubber {
+  var scrubber = Scrubber.new()
+  scrubber.register("token", token)
+  for number in 1..10 { scrubber.register("other_{number}", "secret-{number}") }
+  scrubber
+}
+
+fn round_trip(name: Str, body: [u8], markers: Int) {
+  started = Clock.monotonic()
+  var recorder = Recorder.new()
+  recorder.capture(Request { url: "/" }, Reply { body })
+  recorder.save("large.json", scrubber_of_ten())
+  Console.print("{name}: saved in {Clock.monotonic() - started}")
+
+  var replay = Replay.load("large.json", scrubber_of_ten())
+  found = replay.reply_to(Request { url: "/" }).body.utf8_lossy().count(fixtures.marker("token"))
+  if found != markers {
+    panic("{name}: expected {markers} markers, and found {found}")
+  }
+}
+
+fn main() {
+  with FixtureFolder = DiskFolder.new(grants.writable("tmp/large")) {
+    row = `{"url":"https:\/\/shop.example\/a%20b?k=`
+      + token.bytes.percent_encode()
+      + `","n":12345},`
+    round_trip("JSON", filled_with(row), size / row.size)
+    round_trip("binary", concat([noise(size), token]), 1)
+    round_trip("base64", codec.base64_wrapped(concat([noise(size / 4 * 3), token])), 1)
+    round_trip("only the token", filled_with(token), size / token.size)
+    round_trip("only escapes", filled_with(`%2525\\\\+a`) + token, 1)
+  }
+
+  io.remove("tmp/large/large.json")
+}
