@@ -40,13 +40,19 @@ pub fn find_encoded(text: [u8], values: [Str]) -> List<Occurrence> {
 // decoding what wasn't encoded.
 fn Search.find(self, text: [u8], layers: Layers) -> List<Occurrence> {
   var found = List<Occurrence>(), start = 0
-  for end in 0..=text.size {
-    if end < text.size and @can_spell[text[end]] { continue }
-    if end - start >= @shortest {
-      // allow(may-not-terminate): each round adds a layer, and `max_layers` limits those.
-      for one in @find_in_stretch(text[start..end], layers) {
-        found.push(Occurrence { ..one, start: start + one.start, end: start + one.end })
-      }
+  while text.size - start >= @shortest {
+    // Looking from the far end of the shortest possible stretch passes over most of the noise.
+    if text[start..start + @shortest].find_last_where(byte => not @can_spell[byte]) is some(at) {
+      start += at + 1
+      continue
+    }
+
+    var end = start + @shortest
+    while end < text.size and @can_spell[text[end]] { end += 1 }
+
+    // allow(may-not-terminate): each round adds a layer, and `max_layers` limits those.
+    for one in @find_in_stretch(text[start..end], layers) {
+      found.push(Occurrence { ..one, start: start + one.start, end: start + one.end })
     }
 
     start = end + 1
