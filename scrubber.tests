@@ -115,3 +115,17 @@ test "only the credential changes" (ending: Text, pieces: List<(Text, FormIndex?
 
   expect scrubber_of([("key", value)]).scrub(text) == expected
 }
+
+test "a marker is the same whatever the value, and whatever else is registered" (ending: Text) {
+  value = "tok-123{ending}"
+  key = ("key", value[..])
+  other = ("other", "hunter22")
+  scrubber = if each(true, false) { scrubber_of([key]) } else { scrubber_of([other, key]) }
+  expect scrubber.scrub(forms_of(value)[each(0..6)]) == "__SCRUBBED_key__"
+}
+
+test "a refusal is worded with the label alone" {
+  expect "{Leak { label: "key" }}" == "the value of key would survive scrubbing"
+  expect "{RegisterError.empty_value("key")}" == "the value of key is empty"
+  expect "{RegisterError.already_registered("key")}" == "that value is already registered as key"
+}
