@@ -6,6 +6,8 @@
 - **Does "in any form" go beyond the forms that the spec lists?** It's taken to. Encoders differ in
   what they escape, and JSON writes `/` as `\/`, so those spellings count as the value and are
   scrubbed. README.md lists them.
+- **May a compressed download, such as a .gz or a .zip, be recorded?** It can't be searched, so it's
+  refused, even if it has no credential. That includes formats that are zips, such as .xlsx.
 
 ## Rules that must always hold
 1. No credential that I registered reaches the disk: not raw, not in base64, not percent-encoded.
@@ -21,5 +23,5 @@
   marker of its own.
 - Where one credential is exactly a form of another, its own label's marker is used.
 - If scrubbing changes a body's size, its `content-length` header is changed to match.
-- A body counts as compressed if it has a `content-encoding` other than `identity` and isn't UTF-8.
+- A `content-encoding` or `transfer-encoding` of `identity` doesn't make a body count as compressed.
 - Saving replaces the whole fixture, and creates the fixture folder if it's missing.

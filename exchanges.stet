@@ -38,18 +38,3 @@ fn scrub_content(headers: Headers, body: [u8], scrubber: Scrubber) -> (Headers, 
 
   (scrubbed_headers, scrubbed_body)
 }
-
-// Whether either body is compressed, so that no search would see a credential in it.
-pub fn is_compressed(exchange: Exchange) -> Bool {
-  has_compressed_body(exchange.request.headers, exchange.request.body)
-    or has_compressed_body(exchange.reply.headers, exchange.reply.body)
-}
-
-// Some clients unpack a body and keep its header, so a body that's text counts as unpacked.
-fn has_compressed_body(headers: Headers, body: [u8]) -> Bool {
-  names_an_encoding = headers.any(
-    ((name, value)) => name.equals_no_case_ascii("content-encoding")
-      and not value.trim().equals_no_case_ascii("identity")
-  )
-  names_an_encoding and body.utf8() is none
-}

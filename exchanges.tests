@@ -20,19 +20,3 @@ test "content-length follows a body that changed, and no other" {
   expect scrubbed.request == request
   expect scrubbed.reply.headers == [("Content-Length", "16")]
 }
-
-fn counts_as_compressed(name: Str, value: Str, body: [u8]) -> Bool {
-  request = Request { url: "/", headers: [(name, value)], body }
-  reply = Reply { headers: [(name, value)], body }
-  in_request = is_compressed(Exchange { request, reply: Reply {} })
-  expect is_compressed(Exchange { request: Request { url: "/" }, reply }) == in_request
-  in_request
-}
-
-test counts_as_compressed {
-  "Content-Encoding", "gzip", [0x1f, 0x8b] => true
-  "content-encoding", "gzip", "unpacked"   => false
-  "content-encoding", "br", []             => false
-  "content-encoding", "identity", [0xff]   => false
-  "accept-encoding", "gzip", [0xff]        => false
-}

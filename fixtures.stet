@@ -6,6 +6,7 @@ part errors, folder, recorder, replay
 
 import grants
 import system { FsError }
+import ./compression
 import ./exchanges { Exchange }
 import ./fixture_file
 import ./scrubber as scrubbing

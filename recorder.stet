@@ -29,7 +29,7 @@ pub fn Recorder.save(self, file: Str, scrubber: Scrubber) fails FixtureError
   claim if succeeds { FixtureFolder.save returned :saved }
 
   name = FileName.of(copy file) else fail fixture_error(file, :bad_name, scrubber)
-  if (reveal @captured).any(exchanges.is_compressed) {
+  if (reveal @captured).any(compression.is_compressed) {
     fail fixture_error(file, :compressed_body, scrubber)
   }
 

@@ -84,6 +84,25 @@ test "a compressed body is refused" {
   expect FixtureFolder.save never called
 }
 
+test "a gzip body is refused, whatever its headers say" {
+  // This is "tok-123" three times over, and no search of these bytes finds it.
+  body = codec.from_hex("1f8b08000000000002032bc9cfd6353432562841a501556213ea17000000")
+    else panic("it isn't hex")
+  scrubber = scrubber_of([("key", "tok-123")])
+  expect scrubber.check(body) succeeds
+
+  header: (Text, Text) = each(
+    ("transfer-encoding", "gzip"),
+    ("content-type", "application/gzip"),
+    ("content-type", "application/octet-stream"),
+  )
+
+  var recorder = Recorder.new()
+  recorder.capture(Request { url: "/" }, Reply { headers: [header], body })
+  expect recorder.save("a.json", scrubber) fails FixtureError { problem: :compressed_body, .. }
+  expect FixtureFolder.save never called
+}
+
 test "a folder that fails is reported" {
   FixtureFolder.save.answer_next(each(:timed_out, :canceled, :malformed))
   expect Recorder.new().save("a", Scrubber.new()) fails FixtureError { problem: :no_answer, .. }
