@@ -25,3 +25,5 @@
 - If scrubbing changes a body's size, its `content-length` header is changed to match.
 - A `content-encoding` or `transfer-encoding` of `identity` doesn't make a body count as compressed.
 - Saving replaces the whole fixture, and creates the fixture folder if it's missing.
+- In a replay, recorded requests that differ only in having a stand-in or its marker count as the
+  same request, and are answered in the order that they were recorded.

@@ -16,7 +16,7 @@ pub fn scrub(exchange: Exchange, scrubber: Scrubber) -> Exchange fails Leak {
   Exchange { request: scrub_request(exchange.request, scrubber), reply }
 }
 
-pub fn scrub_request(request: Request, scrubber: Scrubber) -> Request fails Leak {
+fn scrub_request(request: Request, scrubber: Scrubber) -> Request fails Leak {
   (headers, body) = scrub_content(request.headers, request.body, scrubber)
   Request {
     method: scrubber.scrub(request.method),

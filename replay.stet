@@ -6,8 +6,14 @@ part of fixtures
 // the like differ from run to run.
 data RequestKey { method: Text, url: Text, body: List<u8> }
 
-fn RequestKey.of(request: Request) -> RequestKey {
-  RequestKey { method: request.method, url: request.url, body: request.body }
+// Recorded requests go through this too, since a stand-in such as `test` may also be an ordinary
+// part of one, and both sides then have to lose it alike.
+fn RequestKey.of(request: Request, scrubber: Scrubber) -> RequestKey fails Leak {
+  RequestKey {
+    method: scrubber.scrub(request.method),
+    url: scrubber.scrub(request.url),
+    body: scrubber.scrub_bytes(request.body),
+  }
 }
 
 pub type Replay { file: Text, scrubber: Scrubber, unused: Map<RequestKey, Deque<Reply>> }
@@ -29,7 +35,9 @@ pub fn Replay.load(file: Str, take scrubber: Scrubber) -> Replay fails FixtureEr
 
   var unused = Map<RequestKey, Deque<Reply>>()
   for exchange in take recorded {
-    unused.get_or_insert(RequestKey.of(exchange.request), Deque()).push_back(exchange.reply)
+    // If a marker spells a stand-in, `reply_to` refuses this request, and says which label.
+    key = RequestKey.of(exchange.request, scrubber) catch _ { continue }
+    unused.get_or_insert(key, Deque()).push_back(exchange.reply)
   }
 
   Replay { file, scrubber, unused }
@@ -37,14 +45,11 @@ pub fn Replay.load(file: Str, take scrubber: Scrubber) -> Replay fails FixtureEr
 
 // Returns the first unused reply that was recorded for this method, URL and body.
 pub fn Replay.reply_to(edit self, request: Request) -> Reply fails FixtureError {
-  scrubbed = exchanges.scrub_request(Request { ..request, headers: [] }, @scrubber) catch leak {
+  key = RequestKey.of(request, @scrubber) catch leak {
     fail fixture_error(@file, :leak(leak.label), @scrubber)
   }
 
-  if edit @unused.get(RequestKey.of(scrubbed)) is some(replies)
-      and replies.pop_front() is some(reply) {
-    return reply
-  }
+  if edit @unused.get(key) is some(replies) and replies.pop_front() is some(reply) { return reply }
 
   description = printable("{request.method} {request.url}", @scrubber)
   fail fixture_error(@file, :not_recorded(description), @scrubber)

@@ -1,3 +1,4 @@
+import codec
 import ./scrubber { scrubber_of }
 
 with FixtureFolder = FakeFolder {}
@@ -14,6 +15,44 @@ test "a request with a stand-in gets the reply that the real credential got" {
   var replay = replay_of([(real, Reply { status: 201, body: "hello real/key+1".bytes })])
   request = Request { url: "/?k=a%20stand-in", headers: [("date", "2")], body: "a stand-in".bytes }
   expect replay.reply_to(request) == Reply { status: 201, body: "hello __SCRUBBED_key__".bytes }
+}
+
+test "a stand-in may also be an ordinary part of a request" {
+  var recorder = Recorder.new()
+  recorder.capture(Request { url: "/test/items?key=tok-123" }, Reply { status: 201 })
+  recorder.capture(Request { url: "/test/items", body: "GET a test".bytes }, Reply { status: 202 })
+  recorder.save("a.json", scrubber_of([("key", "tok-123")]))
+
+  stand_in = each("test", "GET", "/", "t")
+  var replay = Replay.load("a.json", scrubber_of([("key", stand_in)]))
+  expect replay.reply_to(Request { url: "/test/items", body: "GET a test".bytes }).status == 202
+  expect replay.reply_to(Request { url: "/test/items?key=other" }) fails FixtureError {
+    problem: :not_recorded(_),
+    ..,
+  }
+
+  expect replay.reply_to(Request { url: "/test/items?key={stand_in}" }).status == 201
+}
+
+test "a stand-in that a marker spells is refused, and the other requests are still answered" {
+  var recorder = Recorder.new()
+  recorder.capture(Request { url: "/?k=tok-123" }, Reply { status: 201 })
+  recorder.capture(Request { url: "/" }, Reply { status: 202, body: "a token".bytes })
+  recorder.save("a.json", scrubber_of([("api_token", "tok-123")]))
+
+  var replay = Replay.load("a.json", scrubber_of([("api_token", "token")]))
+  expect replay.reply_to(Request { url: "/" }) == Reply { status: 202, body: "a token".bytes }
+  expect replay.reply_to(Request { url: "/?k=token" }) fails FixtureError {
+    problem: :leak("api_token"),
+    ..,
+  }
+}
+
+test "a stand-in of the same size is matched inside longer base64" {
+  real = Request { url: "/", body: codec.base64("ann:real/key+1:more").into_bytes() }
+  var replay = replay_of([(real, Reply { status: 201 })])
+  request = Request { url: "/", body: codec.base64("ann:a stand-in:more").into_bytes() }
+  expect replay.reply_to(request).status == 201
 }
 
 test "a marker from a reply can be sent back" {
