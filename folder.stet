@@ -22,6 +22,14 @@ pub fn DiskFolder.new(take folder: grants.Writable) -> DiskFolder { DiskFolder {
 
 pub DiskFolder is FixtureFolder {
   fn save(self, name: FileName, contents: [u8]) -> FixtureFolder.save uses files {
+    // It only writes through the handle, and only what it was given.
+    claim never uses files except [grants.Writable.make_folders, grants.Writable.save]
+    claim before grants.Writable.save(_, saved_name, data) {
+      saved_name == name and data == contents
+    }
+
+    claim if result is :saved { grants.Writable.save returned _ }
+
     @folder.make_folders(".") catch e { return :failed(e.reason) }
     @folder.save(name, contents) catch e { return :failed(e.reason) }
     :saved

@@ -1,3 +1,4 @@
+import file_details
 import grants
 import system { FakeDisk }
 
@@ -30,4 +31,22 @@ test "a full disk is reported" {
 test "a file's name can't lead out of the folder" {
   expect FileName.of(each("", ".", "..", "../a", "/a", "a/b", "..\\a", "a\u{0}")) is none
   expect FileName.of("..a b.json") is not none
+}
+
+test "a name that's a link out of the folder is neither written nor read through" {
+  Fs.files["/outside/kept"] = copy "mine".bytes
+  target: Path = each("/outside/kept", "../outside/kept", "/outside/missing", "/outside")
+  file_details.make_symlink(target, "a.json")
+  before = Fs.files
+
+  with FixtureFolder = DiskFolder.new(grants.fake_folder()) {
+    expect Recorder.new().save("a.json", Scrubber.new()) fails FixtureError {
+      problem: :folder(:denied),
+      ..,
+    }
+
+    expect FixtureFolder.load("a.json") == :failed(:denied)
+  }
+
+  expect Fs.files == before
 }
