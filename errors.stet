@@ -30,11 +30,27 @@ pub FixtureError is Shown {
   }
 }
 
+// Whether all the outside text that this error quotes is safe to print.
+spec fn FixtureError.is_printable(self, scrubber: Scrubber) -> Bool {
+  is_printable(@file, scrubber) and match @problem {
+    :damaged(quoted) | :not_recorded(quoted) => is_printable(quoted, scrubber)
+    :leak(_) | :compressed_body | :bad_name | :folder(_) | :no_answer => true
+  }
+}
+
+spec fn is_printable(text: [u8], scrubber: Scrubber) -> Bool {
+  scrubber.is_clean(text) or any label: Label {
+    scrubber.has_label(label) and text == "(withheld, since it has the value of " + label + ")"
+  }
+}
+
 fn fixture_error(file: Str, take problem: Problem, scrubber: Scrubber) -> FixtureError {
   FixtureError { file: printable(file, scrubber), problem }
 }
 
 // Errors end up in logs, so they mustn't quote a credential either.
 fn printable(text: Str, scrubber: Scrubber) -> Text {
+  claim is_printable(result, scrubber)
+
   scrubber.scrub(text) catch leak { "(withheld, since it has the value of {leak.label})" }
 }

@@ -11,7 +11,7 @@ pub type Recorder { captured: Unscrubbed<List<Exchange>> }
 
 pub fn Recorder.new() -> Recorder { Recorder { captured: Unscrubbed(List<Exchange>()) } }
 
-pub fn Recorder.capture(edit self, take request: Request, take reply: Reply) {
+pub fn Recorder.capture(edit self, take request: Request, take reply: Reply) uses nothing {
   reveal @captured.push(Exchange { request, reply })
 }
 
@@ -27,6 +27,7 @@ pub fn Recorder.save(self, file: Str, scrubber: Scrubber) fails FixtureError
   }
 
   claim if succeeds { FixtureFolder.save returned :saved }
+  claim if fails FixtureError(error) { error.is_printable(scrubber) }
 
   name = FileName.of(copy file) else fail fixture_error(file, :bad_name, scrubber)
   if (reveal @captured).any(compression.is_compressed) {

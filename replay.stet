@@ -22,6 +22,8 @@ pub type Replay { file: Text, scrubber: Scrubber, unused: Map<RequestKey, Deque<
 // stand-ins that the test sends, under the labels that the real credentials had.
 pub fn Replay.load(file: Str, take scrubber: Scrubber) -> Replay fails FixtureError
     uses FixtureFolder.load {
+  claim if fails FixtureError(error) { error.is_printable(old scrubber) }
+
   name = FileName.of(copy file) else fail fixture_error(file, :bad_name, scrubber)
   contents = match FixtureFolder.load(name) {
     :found(found) => found
@@ -44,7 +46,9 @@ pub fn Replay.load(file: Str, take scrubber: Scrubber) -> Replay fails FixtureEr
 }
 
 // Returns the first unused reply that was recorded for this method, URL and body.
-pub fn Replay.reply_to(edit self, request: Request) -> Reply fails FixtureError {
+pub fn Replay.reply_to(edit self, request: Request) -> Reply fails FixtureError uses nothing {
+  claim if fails FixtureError(error) { error.is_printable(@scrubber) }
+
   key = RequestKey.of(request, @scrubber) catch leak {
     fail fixture_error(@file, :leak(leak.label), @scrubber)
   }

@@ -105,3 +105,19 @@ test "a fixture that can't be loaded says why" {
   FixtureFolder.load.answer_next(:timed_out)
   expect Replay.load("cut.json", Scrubber.new()) fails FixtureError { problem: :no_answer, .. }
 }
+
+test "a damaged fixture's error doesn't quote a credential" {
+  // The reader's message names the field that's wrong, and here that name is a credential.
+  FixtureFolder.files["a.json"] = copy `{"exchanges":1}`.bytes
+  expect Replay.load("a.json", scrubber_of([("key", "exchanges")])) fails FixtureError {
+    file: "a.json",
+    problem: :damaged(`"__SCRUBBED_key__": must be a list`),
+  }
+}
+
+test "a fixture that can't be loaded isn't named with its credential" {
+  expect Replay.load("tok-123", scrubber_of([("key", "tok-123")])) fails FixtureError {
+    file: "__SCRUBBED_key__",
+    problem: :folder(:missing),
+  }
+}
