@@ -49,7 +49,7 @@ test "a value that would survive is refused by label and file, and the old fixtu
 
   recorder_of("old").save("a.json", Scrubber.new())
   before = FixtureFolder.files
-  scrubber = scrubber_of([("other", "tok-123"), ("key", value)])
+  scrubber = scrubber_of([("other", "tok-123"), ("key", value), ("last", "s-77a1")])
   expect recorder_of(body).save("a.json", scrubber) fails FixtureError {
     file: "a.json",
     problem: :leak("key"),

@@ -44,6 +44,19 @@ test "a value that a marker spells is refused" {
   expect scrubber.scrub("tok-123:x") fails Leak { label: "b" }
 }
 
+test "a check names the label of the value that it found" {
+  scrubber = scrubber_of([("first", "tok-123"), ("middle", "hunter/22"), ("last", "s-77a1")])
+  (text, label) = each(
+    ("a tok-123", "first"),
+    ("a hunter/22", "middle"),
+    ("a hunter%2f22", "middle"),
+    ("a s-77a1", "last"),
+  )
+
+  expect scrubber.check(text) fails Leak(leak) and leak.label == label
+  expect scrubber.check("tok-12 hunter/2 s-77a") succeeds
+}
+
 test "a registration that can't work is refused" {
   var scrubber = scrubber_of([("api_token", "tok-123")])
   expect scrubber.register(each("", "a b", "a/b", "é", "\""), "value") fails :bad_label
