@@ -3,16 +3,37 @@
 // The bytes from `start` up to `end` spell the credential that has this index.
 pub data Occurrence { start: Size, end: Size, credential: Size }
 
+pub spec fn is_covered(found: [Occurrence], at: Int) -> Bool {
+  any one in found { one.start <= at < one.end }
+}
+
+// Whether every byte of every place where `spelling` occurs is inside one of `found`.
+pub spec fn covers_all(found: [Occurrence], text: [u8], spelling: [u8]) -> Bool {
+  every start in 0..=text.size {
+    if appears_at(text, spelling, start) {
+      every at in start..start + spelling.size { is_covered(found, at) }
+    }
+  }
+}
+
 // Adds each place where `spelling` occurs in `text`, including places that overlap.
 pub fn add_all(edit found: List<Occurrence>, text: [u8], spelling: [u8], credential: Size) {
-  claim found.size >= old found.size
+  claim (old found).is_prefix_of(found)
+  claim covers_all(found, text, spelling)
   claim if text.contains(spelling) { found.size > old found.size }
   claim every one in found {
-    (old found).has(one) or one.credential == credential and text.contains(spelling)
+    (old found).has(one) or one.credential == credential and appears_at(text, spelling, one.start) and one.end == one.start + spelling.size
   }
 
   var from = 0
   while from <= text.size {
+    invariant every start in 0..from {
+      if appears_at(text, spelling, start) {
+        any one in found { one.start == start and one.end == start + spelling.size }
+      }
+    }
+
+    prove every at in from..=text.size { appears_at(text, spelling, at) == appears_at(text[from..], spelling, at - from) }
     start = from + (text[from..].find_bytes(spelling) else break)
     found.push(Occurrence { start, end: start + spelling.size, credential })
     from = start + 1
@@ -24,14 +45,24 @@ pub fn add_all(edit found: List<Occurrence>, text: [u8], spelling: [u8], credent
 // the very same place, the one that was found first is kept.
 pub fn cover(take found: List<Occurrence>) -> List<Occurrence> {
   claim every one in result { (old found).has(one) }
+  claim every at: Int { is_covered(result, at) == is_covered(old found, at) }
+  claim every i in 1..result.size { result[i - 1].end < result[i].end }
 
   found.sort_by_int(occurrence => occurrence.start)
   var chosen = List<Occurrence>(), covered = 0, next = 0
   while next < found.size {
+    invariant every i in 0..next { found[i].end <= covered }
+    invariant every at in 0..covered { if is_covered(found, at) { is_covered(chosen, at) } }
+    invariant every one in chosen { found.has(one) and one.end <= covered }
+    invariant every i in 1..chosen.size { chosen[i - 1].end < chosen[i].end }
+
     var longest = found[next]
     first_uncovered = max(covered, longest.start)
     next += 1
     while next < found.size and found[next].start <= first_uncovered {
+      invariant found.has(longest) and longest.start <= first_uncovered
+      invariant every i in 0..next { found[i].end <= max(covered, longest.end) }
+
       if found[next].end > longest.end { longest = found[next] }
       next += 1
     }
