@@ -5,6 +5,8 @@ import codec { Base64Options }
 pub type Form = raw | base64 | base64_unpadded | base64_url | base64_url_unpadded | percent
 
 pub fn Form.of(self, value: Str) -> Text {
+  claim result.is_empty() == value.is_empty()
+
   match self {
     :raw => copy value
     :base64 => codec.base64_with(value, Base64Options { url: false, padded: true })

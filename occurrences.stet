@@ -3,6 +3,10 @@
 // The bytes from `start` up to `end` spell the credential that has this index.
 pub data Occurrence { start: Size, end: Size, credential: Size }
 
+pub spec fn spells(one: Occurrence, text: [u8], spelling: [u8]) -> Bool {
+  appears_at(text, spelling, one.start) and one.end == one.start + spelling.size
+}
+
 pub spec fn is_covered(found: [Occurrence], at: Int) -> Bool {
   any one in found { one.start <= at < one.end }
 }
@@ -22,7 +26,7 @@ pub fn add_all(edit found: List<Occurrence>, text: [u8], spelling: [u8], credent
   claim covers_all(found, text, spelling)
   claim if text.contains(spelling) { found.size > old found.size }
   claim every one in found {
-    (old found).has(one) or one.credential == credential and appears_at(text, spelling, one.start) and one.end == one.start + spelling.size
+    (old found).has(one) or one.credential == credential and spells(one, text, spelling)
   }
 
   var from = 0
@@ -33,7 +37,10 @@ pub fn add_all(edit found: List<Occurrence>, text: [u8], spelling: [u8], credent
       }
     }
 
-    prove every at in from..=text.size { appears_at(text, spelling, at) == appears_at(text[from..], spelling, at - from) }
+    prove every at in from..=text.size {
+      appears_at(text, spelling, at) == appears_at(text[from..], spelling, at - from)
+    }
+
     start = from + (text[from..].find_bytes(spelling) else break)
     found.push(Occurrence { start, end: start + spelling.size, credential })
     from = start + 1
@@ -52,7 +59,10 @@ pub fn cover(take found: List<Occurrence>) -> List<Occurrence> {
   var chosen = List<Occurrence>(), covered = 0, next = 0
   while next < found.size {
     invariant every i in 0..next { found[i].end <= covered }
-    invariant every at in 0..covered { if is_covered(found, at) { is_covered(chosen, at) } }
+    invariant every at in 0..covered {
+      if is_covered(found, at) { is_covered(chosen, at) }
+    }
+
     invariant every one in chosen { found.has(one) and one.end <= covered }
     invariant every i in 1..chosen.size { chosen[i - 1].end < chosen[i].end }
 

@@ -20,6 +20,14 @@ type Credential { label: Label, hidden: Hidden<Text> }
 fn Credential.value(self) -> Str { reveal @hidden }
 
 pub type Scrubber { credentials: List<Credential> }
+  claim every credential in @credentials { not credential.value().is_empty() }
+
+  // A value has only one label, and so only one marker.
+  claim every a in @credentials {
+    every b in @credentials {
+      if a.value() == b.value() { a.label == b.label }
+    }
+  }
 
 // `bad_label` doesn't hold the label, which is the secret if the caller swapped the arguments.
 pub type RegisterError = bad_label | empty_value(Label) | already_registered(Label)
@@ -41,7 +49,11 @@ pub Leak is Shown {
   fn text(self) -> Text { "the value of {@label} would survive scrubbing" }
 }
 
-pub fn marker(label: Str) -> Text { "__SCRUBBED_{label}__" }
+pub fn marker(label: Str) -> Text {
+  claim result == "__SCRUBBED_" + label + "__"
+
+  "__SCRUBBED_{label}__"
+}
 
 // The forms that SPEC.md lists, written out here so that a slip in forms.stet can't change them.
 pub spec fn shows(bytes: [u8], value: [u8]) -> Bool {
@@ -58,8 +70,10 @@ pub spec fn carries(bytes: [u8], value: [u8]) -> Bool {
   shows(bytes, value) or search.hides(bytes, value, 3)
 }
 
-pub spec fn Scrubber.has(self, value: [u8]) -> Bool {
-  any credential in @credentials { credential.value().bytes == value }
+pub spec fn Scrubber.has(self, label: [u8], value: [u8]) -> Bool {
+  any credential in @credentials {
+    credential.label.bytes == label and credential.value().bytes == value
+  }
 }
 
 pub spec fn Scrubber.has_label(self, label: [u8]) -> Bool {
@@ -82,14 +96,50 @@ pub spec fn Scrubber.label_is_in(self, label: [u8], bytes: [u8]) -> Bool {
   }
 }
 
-pub fn Scrubber.new() -> Scrubber { Scrubber { credentials: [] } }
+// `bytes` with a marker in each of these places. Of a credential, it only looks at the label.
+spec fn Scrubber.marked(self, bytes: [u8], places: [Occurrence]) -> [u8] {
+  @marked_through(bytes, places) + between(bytes, end_of(places), bytes.size)
+}
+
+// The same, up to the end of the last place.
+spec fn Scrubber.marked_through(self, bytes: [u8], places: [Occurrence]) -> [u8] {
+  last = places.last() else return []
+  earlier = places[..places.size - 1]
+  credential = @credentials.get(last.credential) else return []
+  @marked_through(bytes, earlier)
+    + between(bytes, end_of(earlier), last.start)
+    + ("__SCRUBBED_" + credential.label + "__").bytes
+}
+
+spec fn end_of(places: [Occurrence]) -> Int { places.last()?.end else 0 }
+
+spec fn between(bytes: [u8], start: Int, end: Int) -> [u8] {
+  if 0 <= start <= end <= bytes.size { bytes[start..end] } else { [] }
+}
+
+pub fn Scrubber.new() -> Scrubber {
+  claim result.credentials.is_empty()
+
+  Scrubber { credentials: [] }
+}
 
 // Registers a credential. A label can have several values, as a session cookie that's renewed does,
 // but a value has only one label, or its marker would depend on the order of these calls.
 pub fn Scrubber.register(edit self, label: Str, value: Str) fails RegisterError uses nothing {
-  claim if succeeds { @has(value) }
-  claim every other: List<u8> {
-    if (old self).has(other) { @has(other) }
+  claim succeeds
+    == (Label.of(copy label) is not none
+      and not value.is_empty()
+      and every known in old @credentials {
+        if known.value() == value { known.label == label }
+      })
+
+  // It adds this credential if it succeeds, and no other is added or lost.
+  claim every other_label: List<u8> {
+    every other: List<u8> {
+      @has(other_label, other)
+        == ((old self).has(other_label, other)
+          or succeeds and other_label == label and other == value)
+    }
   }
 
   checked = Label.of(copy label) else fail :bad_label
@@ -106,8 +156,13 @@ pub fn Scrubber.register(edit self, label: Str, value: Str) fails RegisterError 
 // happens when a marker spells it, alone or with what's beside it.
 pub fn Scrubber.scrub(self, text: Str) -> Text fails Leak {
   claim if succeeds { @is_clean(result) }
-  claim if fails Leak { label } { @has_label(label) }
   claim if @is_absent_from(text) { succeeds and result == text }
+  claim if succeeds { result == @marked(text, @places(text)) }
+  claim if fails Leak { label } { @label_is_in(label, @marked(text, @places(text))) }
+
+  // These two make a second scrub change nothing.
+  claim if succeeds { @places(result).is_empty() }
+  claim if @places(text).is_empty() { succeeds and result == text }
 
   // A value is whole characters, and an occurrence of it is too.
   @scrub_bytes(text).into_text() else panic("scrubbing split a character")
@@ -116,20 +171,25 @@ pub fn Scrubber.scrub(self, text: Str) -> Text fails Leak {
 // Like `scrub`, for data that needn't be text.
 pub fn Scrubber.scrub_bytes(self, bytes: [u8]) -> List<u8> fails Leak {
   claim if succeeds { @is_clean(result) }
-  claim if fails Leak { label } { @has_label(label) }
   claim if @is_absent_from(bytes) { succeeds and result == bytes }
+  claim if succeeds { result == @marked(bytes, @places(bytes)) }
+  claim if fails Leak { label } { @label_is_in(label, @marked(bytes, @places(bytes))) }
 
-  found = @find(bytes)
-  if found.is_empty() { return copy bytes }
+  // These two make a second scrub change nothing.
+  claim if succeeds { @places(result).is_empty() }
+  claim if @places(bytes).is_empty() { succeeds and result == bytes }
 
-  scrubbed = @replace(bytes, found)
+  places = @places(bytes)
+  if places.is_empty() { return copy bytes }
+
+  scrubbed = @replace(bytes, places)
   @check(scrubbed)
   scrubbed
 }
 
 // Fails if `bytes` has a credential in it.
 pub fn Scrubber.check(self, bytes: [u8]) fails Leak {
-  claim if succeeds { @is_clean(bytes) }
+  claim if succeeds { @is_clean(bytes) and @places(bytes).is_empty() }
   claim if fails Leak { label } { @label_is_in(label, bytes) }
 
   if @find(bytes).first() is some(first) {
@@ -137,17 +197,42 @@ pub fn Scrubber.check(self, bytes: [u8]) fails Leak {
   }
 }
 
-fn Scrubber.find(self, bytes: [u8]) -> List<Occurrence> {
+// Returns the places in `bytes` that get a marker, in order.
+fn Scrubber.places(self, bytes: [u8]) -> List<Occurrence> {
   claim if result.is_empty() { @is_clean(bytes) }
   claim @are_in(result, bytes)
+  claim every i in 1..result.size { result[i - 1].end < result[i].end }
+
+  // No piece of a credential is left beside a marker, even where two overlap.
+  claim every form in Form.all { @covers_form(result, bytes, form) }
+
+  found = @find(bytes)
+  prove if not @is_clean(bytes) {
+    any one in found { one.start < one.end }
+  }
+
+  prove every one in found {
+    if one.start < one.end { occurrences.is_covered(found, one.start) }
+  }
+
+  occurrences.cover(found)
+}
+
+fn Scrubber.find(self, bytes: [u8]) -> List<Occurrence> {
+  claim @is_clean(bytes) or any one in result { one.start < one.end }
+  claim @are_in(result, bytes)
+  claim every form in Form.all { @covers_form(result, bytes, form) }
 
   var found = List<Occurrence>()
 
   // Raw values come first, so a credential that's also a form of another keeps its own marker.
   for done, form in Form.all {
-    invariant if found.is_empty() {
+    invariant if every one in found { one.start >= one.end } {
       every earlier in Form.all[..done] { @lacks(bytes, earlier) }
     }
+
+    invariant @are_in(found, bytes)
+    invariant every earlier in Form.all[..done] { @covers_form(found, bytes, earlier) }
 
     found.append(@find_form(bytes, form))
   }
@@ -157,10 +242,19 @@ fn Scrubber.find(self, bytes: [u8]) -> List<Occurrence> {
   found + search.find_encoded(bytes, values)
 }
 
-// Whether each occurrence names a credential that's really there.
+// Whether each occurrence is exactly a listed form of its credential, or else names one that's
+// encoded somewhere in `bytes`.
 spec fn Scrubber.are_in(self, found: [Occurrence], bytes: [u8]) -> Bool {
   every one in found {
-    one.credential < @credentials.size and carries(bytes, @credentials[one.credential].value())
+    @credentials.get(one.credential) is some(credential)
+      and (search.hides(bytes, credential.value(), 3)
+        or any form in Form.all { occurrences.spells(one, bytes, form.of(credential.value())) })
+  }
+}
+
+spec fn Scrubber.covers_form(self, found: [Occurrence], bytes: [u8], form: Form) -> Bool {
+  every credential in @credentials {
+    occurrences.covers_all(found, bytes, form.of(credential.value()))
   }
 }
 
@@ -170,7 +264,9 @@ spec fn Scrubber.lacks(self, bytes: [u8], form: Form) -> Bool {
 
 fn Scrubber.find_form(self, bytes: [u8], form: Form) -> List<Occurrence> {
   claim if result.is_empty() { @lacks(bytes, form) }
+  claim every one in result { one.start < one.end }
   claim @are_in(result, bytes)
+  claim @covers_form(result, bytes, form)
 
   var found = List<Occurrence>()
   for index, credential in @credentials {
@@ -180,9 +276,13 @@ fn Scrubber.find_form(self, bytes: [u8], form: Form) -> List<Occurrence> {
   found
 }
 
-fn Scrubber.replace(self, bytes: [u8], take found: List<Occurrence>) -> List<u8> {
+fn Scrubber.replace(self, bytes: [u8], places: [Occurrence]) -> List<u8> {
+  claim result == @marked(bytes, places)
+
   var scrubbed = List<u8>(), done = 0
-  for occurrence in occurrences.cover(found) {
+  for at, occurrence in places {
+    invariant scrubbed == @marked_through(bytes, places[..at]) and done == end_of(places[..at])
+
     if occurrence.start > done { scrubbed.extend(bytes[done..occurrence.start]) }
     scrubbed.extend(marker(@credentials[occurrence.credential].label))
     done = occurrence.end
