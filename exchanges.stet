@@ -9,8 +9,36 @@ pub data Request { method: Text = "GET", url: Text, headers: Headers = [], body:
 pub data Reply { status: u16 = 200, headers: Headers = [], body: List<u8> = [] }
 pub data Exchange { request: Request, reply: Reply }
 
+// Whether no text or body in it has a listed form of a credential.
+pub spec fn Exchange.is_clean(self, scrubber: Scrubber) -> Bool {
+  scrubber.is_clean(@request.method)
+    and scrubber.is_clean(@request.url)
+    and scrubber.is_clean(@request.body)
+    and scrubber.is_clean(@reply.body)
+    and every (name, value) in @request.headers + @reply.headers {
+      scrubber.is_clean(name) and scrubber.is_clean(value)
+    }
+}
+
+// Whether no text or body in it has a credential in any form that's searched for.
+pub spec fn Exchange.has_no_credential(self, scrubber: Scrubber) -> Bool {
+  scrubber.is_absent_from(@request.method)
+    and scrubber.is_absent_from(@request.url)
+    and has_no_credential(@request.headers, @request.body, scrubber)
+    and has_no_credential(@reply.headers, @reply.body, scrubber)
+}
+
+spec fn has_no_credential(headers: Headers, body: [u8], scrubber: Scrubber) -> Bool {
+  scrubber.is_absent_from(body) and every (name, value) in headers {
+    scrubber.is_absent_from(name) and scrubber.is_absent_from(value)
+  }
+}
+
 // Each part is scrubbed before it's put in a file's format, where a marker could break that format.
 pub fn scrub(exchange: Exchange, scrubber: Scrubber) -> Exchange fails Leak {
+  claim if succeeds { result.is_clean(scrubber) }
+  claim if exchange.has_no_credential(scrubber) { succeeds and result == exchange }
+
   (headers, body) = scrub_content(exchange.reply.headers, exchange.reply.body, scrubber)
   reply = Reply { status: exchange.reply.status, headers, body }
   Exchange { request: scrub_request(exchange.request, scrubber), reply }
@@ -27,12 +55,30 @@ fn scrub_request(request: Request, scrubber: Scrubber) -> Request fails Leak {
 }
 
 fn scrub_content(headers: Headers, body: [u8], scrubber: Scrubber) -> (Headers, List<u8>) {
+  claim if succeeds {
+    scrubber.is_clean(result.1)
+      and every (name, value) in result.0 { scrubber.is_clean(name) and scrubber.is_clean(value) }
+  }
+
+  claim if has_no_credential(headers, body, scrubber) {
+    succeeds and result.0 == headers and result.1 == body
+  }
+
   scrubbed_body = scrubber.scrub_bytes(body)
   var scrubbed_headers = Headers()
-  for (name, value) in headers {
+  for at, (name, value) in headers {
+    invariant every (done_name, done_value) in scrubbed_headers {
+      scrubber.is_clean(done_name) and scrubber.is_clean(done_value)
+    }
+
+    invariant if has_no_credential(headers, body, scrubber) { scrubbed_headers == headers[..at] }
+
     // The old length would be wrong in a replay, and would give away the credential's.
     is_stale = scrubbed_body.size != body.size and name.equals_no_case_ascii("content-length")
     scrubbed_value = if is_stale { "{scrubbed_body.size}" } else { scrubber.scrub(value) }
+
+    // The new length could itself spell a value, and a marker there would be no length.
+    if is_stale { scrubber.check(scrubbed_value) }
     scrubbed_headers.push((scrubber.scrub(name), scrubbed_value))
   }
 

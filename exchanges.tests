@@ -13,6 +13,14 @@ test "every part of an exchange is scrubbed" {
     == exchange_with("__SCRUBBED_key__")
 }
 
+test "a new content-length that spells a value is refused" {
+  reply = Reply { headers: [("content-length", "7")], body: "tok-123".bytes }
+  scrubber = scrubber_of([("key", "tok-123"), ("pin", "16")])
+  expect scrub(Exchange { request: Request { url: "/" }, reply }, scrubber) fails Leak {
+    label: "pin",
+  }
+}
+
 test "content-length follows a body that changed, and no other" {
   request = Request { url: "/", headers: [("content-length", "99")], body: "plain".bytes }
   reply = Reply { headers: [("Content-Length", "7")], body: "tok-123".bytes }

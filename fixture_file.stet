@@ -12,6 +12,8 @@ type SavedBody = text(Text) | base64(List<u8>)
 SavedFixture is Json { is_saved = true }
 
 pub fn encode(exchanges: [Exchange]) -> Text {
+  claim decode(result) == exchanges
+
   json.pretty(json.encode(SavedFixture { exchanges: exchanges.map(SavedExchange.of) })) + "\n"
 }
 

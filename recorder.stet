@@ -9,9 +9,14 @@ sealed Unscrubbed
 // reveals, such as a session cookie, can be registered after it was captured.
 pub type Recorder { captured: Unscrubbed<List<Exchange>> }
 
+fn Recorder.unscrubbed(self) -> [Exchange] { reveal @captured }
+
 pub fn Recorder.new() -> Recorder { Recorder { captured: Unscrubbed(List<Exchange>()) } }
 
 pub fn Recorder.capture(edit self, take request: Request, take reply: Reply) uses nothing {
+  claim @unscrubbed()
+    == (old self).unscrubbed() + [Exchange { request: old request, reply: old reply }]
+
   reveal @captured.push(Exchange { request, reply })
 }
 
@@ -22,6 +27,18 @@ pub fn Recorder.save(self, file: Str, scrubber: Scrubber) fails FixtureError
     name == file and scrubber.is_clean(name) and scrubber.is_clean(contents)
   }
 
+  // A body is escaped or in base64 there, so this is about what a reader gets back from the file.
+  claim before FixtureFolder.save(_, contents) {
+    if fixture_file.decode(contents) returns saved {
+      every exchange in saved { exchange.is_clean(scrubber) }
+    }
+  }
+
+  // `encode` claims that this reads back as it was written.
+  claim before FixtureFolder.save(_, contents) {
+    contents == fixture_file.encode(@scrubbed(scrubber))
+  }
+
   claim if fails FixtureError { problem: :leak(_) | :compressed_body | :bad_name, .. } {
     FixtureFolder.save never called
   }
@@ -30,7 +47,7 @@ pub fn Recorder.save(self, file: Str, scrubber: Scrubber) fails FixtureError
   claim if fails FixtureError(error) { error.is_printable(scrubber) }
 
   name = FileName.of(copy file) else fail fixture_error(file, :bad_name, scrubber)
-  if (reveal @captured).any(compression.is_compressed) {
+  if @unscrubbed().any(compression.is_compressed) {
     fail fixture_error(file, :compressed_body, scrubber)
   }
 
@@ -47,15 +64,35 @@ pub fn Recorder.save(self, file: Str, scrubber: Scrubber) fails FixtureError
 
 fn Recorder.scrubbed_contents(self, name: FileName, scrubber: Scrubber) -> Text fails Leak {
   claim if succeeds { scrubber.is_clean(name) and scrubber.is_clean(result) }
+  claim if succeeds { result == fixture_file.encode(@scrubbed(scrubber)) }
+  claim if succeeds { fixture_file.decode(result) == @scrubbed(scrubber) }
 
   // The name reaches the disk too.
   scrubber.check(name)
 
-  var scrubbed = List<Exchange>()
-  for exchange in reveal @captured { scrubbed.push(exchanges.scrub(exchange, scrubber)) }
-
   // The format's own words and escapes could spell a value, so check the very bytes to be written.
-  contents = fixture_file.encode(scrubbed)
+  contents = fixture_file.encode(@scrubbed(scrubber))
   scrubber.check(contents)
   contents
+}
+
+fn Recorder.scrubbed(self, scrubber: Scrubber) -> List<Exchange> fails Leak {
+  spec captured = @unscrubbed()
+
+  claim if succeeds {
+    result.size == captured.size and every i, exchange in result {
+      exchange == exchanges.scrub(captured[i], scrubber) and exchange.is_clean(scrubber)
+    }
+  }
+
+  var scrubbed = List<Exchange>()
+  for at, exchange in @unscrubbed() {
+    invariant scrubbed.size == at and every i, done in scrubbed {
+      done == exchanges.scrub(captured[i], scrubber) and done.is_clean(scrubber)
+    }
+
+    scrubbed.push(exchanges.scrub(exchange, scrubber))
+  }
+
+  scrubbed
 }

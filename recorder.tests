@@ -38,6 +38,21 @@ test "a fixture has markers where the credentials were" {
   for form in forms_of(password) + forms_of("s-77a1") { expect not saved.contains(form) }
 }
 
+test "a reader gets back each exchange in order, with a marker for each form" {
+  form = forms_of(password)[each(0..6)]
+  var recorder = Recorder.new(), expected = List<Exchange>()
+
+  // The file holds the first body as escaped text, and the second as base64.
+  for start in [concat(["\"\n"]), concat([[0xff]])] {
+    recorder.capture(Request { url: "/", body: start }, Reply { body: concat([start, form]) })
+    reply = Reply { body: concat([start, "__SCRUBBED_password__"]) }
+    expected.push(Exchange { request: Request { url: "/", body: start }, reply })
+  }
+
+  recorder.save("a.json", scrubber_of([("password", password)]))
+  expect fixture_file.decode(FixtureFolder.files["a.json"]) == expected
+}
+
 test "a value that would survive is refused by label and file, and the old fixture stays" {
   // These are spelled by the marker, a word of the format, its escapes and its base64.
   (value, body) = each(
