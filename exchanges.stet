@@ -34,10 +34,28 @@ spec fn has_no_credential(headers: Headers, body: [u8], scrubber: Scrubber) -> B
   }
 }
 
+// Whether a value with this label would survive the scrubbing of some text or body in it.
+pub spec fn Exchange.leaks(self, label: [u8], scrubber: Scrubber) -> Bool {
+  scrubber.survives(label, @request.method)
+    or scrubber.survives(label, @request.url)
+    or leaks(label, @request.headers, @request.body, scrubber)
+    or leaks(label, @reply.headers, @reply.body, scrubber)
+}
+
+spec fn leaks(label: [u8], headers: Headers, body: [u8], scrubber: Scrubber) -> Bool {
+  scrubber.survives(label, body) or any (name, value) in headers {
+    scrubber.survives(label, name)
+      or scrubber.survives(label, value)
+      or name.equals_no_case_ascii("content-length")
+        and scrubber.label_is_in(label, signed_decimal(scrubber.with_markers(body).size))
+  }
+}
+
 // Each part is scrubbed before it's put in a file's format, where a marker could break that format.
 pub fn scrub(exchange: Exchange, scrubber: Scrubber) -> Exchange fails Leak {
   claim if succeeds { result.is_clean(scrubber) }
   claim if exchange.has_no_credential(scrubber) { succeeds and result == exchange }
+  claim if fails Leak { label } { exchange.leaks(label, scrubber) }
 
   (headers, body) = scrub_content(exchange.reply.headers, exchange.reply.body, scrubber)
   reply = Reply { status: exchange.reply.status, headers, body }
@@ -63,6 +81,8 @@ fn scrub_content(headers: Headers, body: [u8], scrubber: Scrubber) -> (Headers, 
   claim if has_no_credential(headers, body, scrubber) {
     succeeds and result.0 == headers and result.1 == body
   }
+
+  claim if fails Leak { label } { leaks(label, headers, body, scrubber) }
 
   scrubbed_body = scrubber.scrub_bytes(body)
   var scrubbed_headers = Headers()

@@ -20,6 +20,15 @@ pub fn Recorder.capture(edit self, take request: Request, take reply: Reply) use
   reveal @captured.push(Exchange { request, reply })
 }
 
+// Whether a value with this label is in the file's name, survives the scrubbing of an exchange, or
+// is spelled by the file that the scrubbed exchanges make.
+spec fn Recorder.would_leak(self, label: [u8], file: [u8], scrubber: Scrubber) -> Bool {
+  scrubber.label_is_in(label, file)
+    or any exchange in @unscrubbed() { exchange.leaks(label, scrubber) }
+    or @scrubbed(scrubber) returns scrubbed
+      and scrubber.label_is_in(label, fixture_file.encode(scrubbed))
+}
+
 // Scrubs all that has been captured, and saves it in the fixture folder as `file`.
 pub fn Recorder.save(self, file: Str, scrubber: Scrubber) fails FixtureError
     uses FixtureFolder.save {
@@ -39,11 +48,29 @@ pub fn Recorder.save(self, file: Str, scrubber: Scrubber) fails FixtureError
     contents == fixture_file.encode(@scrubbed(scrubber))
   }
 
+  claim before FixtureFolder.save(_, _) {
+    every exchange in @unscrubbed() { not compression.is_compressed(exchange) }
+  }
+
   claim if fails FixtureError { problem: :leak(_) | :compressed_body | :bad_name, .. } {
     FixtureFolder.save never called
   }
 
-  claim if succeeds { FixtureFolder.save returned :saved }
+  claim succeeds == (FixtureFolder.save returned :saved)
+  claim FixtureFolder.save.calls.size <= 1
+
+  // It only gives up without asking the folder for one of these three reasons, and each is true.
+  claim if FixtureFolder.save never called {
+    fails FixtureError { problem: :leak(_) | :compressed_body | :bad_name, .. }
+  }
+
+  claim if fails FixtureError { problem: :bad_name, .. } { FileName.of(copy file) is none }
+  claim if fails FixtureError { problem: :compressed_body, .. } {
+    any exchange in @unscrubbed() { compression.is_compressed(exchange) }
+  }
+
+  claim if fails FixtureError { problem: :leak(label), .. } { @would_leak(label, file, scrubber) }
+  claim if fails FixtureError(error) and scrubber.is_absent_from(file) { error.file == file }
   claim if fails FixtureError(error) { error.is_printable(scrubber) }
 
   name = FileName.of(copy file) else fail fixture_error(file, :bad_name, scrubber)
@@ -65,7 +92,10 @@ pub fn Recorder.save(self, file: Str, scrubber: Scrubber) fails FixtureError
 fn Recorder.scrubbed_contents(self, name: FileName, scrubber: Scrubber) -> Text fails Leak {
   claim if succeeds { scrubber.is_clean(name) and scrubber.is_clean(result) }
   claim if succeeds { result == fixture_file.encode(@scrubbed(scrubber)) }
-  claim if succeeds { fixture_file.decode(result) == @scrubbed(scrubber) }
+  claim if fails Leak { label } { @would_leak(label, name, scrubber) }
+  claim if succeeds and fixture_file.decode(result) returns saved {
+    every exchange in saved { exchange.is_clean(scrubber) }
+  }
 
   // The name reaches the disk too.
   scrubber.check(name)
@@ -83,6 +113,10 @@ fn Recorder.scrubbed(self, scrubber: Scrubber) -> List<Exchange> fails Leak {
     result.size == captured.size and every i, exchange in result {
       exchange == exchanges.scrub(captured[i], scrubber) and exchange.is_clean(scrubber)
     }
+  }
+
+  claim if fails Leak { label } {
+    any exchange in captured { exchange.leaks(label, scrubber) }
   }
 
   var scrubbed = List<Exchange>()

@@ -96,6 +96,13 @@ pub spec fn Scrubber.label_is_in(self, label: [u8], bytes: [u8]) -> Bool {
   }
 }
 
+// Whether one that has this label is still there once the markers are in.
+pub spec fn Scrubber.survives(self, label: [u8], bytes: [u8]) -> Bool {
+  @label_is_in(label, @with_markers(bytes))
+}
+
+pub spec fn Scrubber.with_markers(self, bytes: [u8]) -> [u8] { @marked(bytes, @places(bytes)) }
+
 // `bytes` with a marker in each of these places. Of a credential, it only looks at the label.
 spec fn Scrubber.marked(self, bytes: [u8], places: [Occurrence]) -> [u8] {
   @marked_through(bytes, places) + between(bytes, end_of(places), bytes.size)
@@ -157,8 +164,8 @@ pub fn Scrubber.register(edit self, label: Str, value: Str) fails RegisterError 
 pub fn Scrubber.scrub(self, text: Str) -> Text fails Leak {
   claim if succeeds { @is_clean(result) }
   claim if @is_absent_from(text) { succeeds and result == text }
-  claim if succeeds { result == @marked(text, @places(text)) }
-  claim if fails Leak { label } { @label_is_in(label, @marked(text, @places(text))) }
+  claim if succeeds { result == @with_markers(text) }
+  claim if fails Leak { label } { @survives(label, text) }
 
   // These two make a second scrub change nothing.
   claim if succeeds { @places(result).is_empty() }
@@ -172,8 +179,8 @@ pub fn Scrubber.scrub(self, text: Str) -> Text fails Leak {
 pub fn Scrubber.scrub_bytes(self, bytes: [u8]) -> List<u8> fails Leak {
   claim if succeeds { @is_clean(result) }
   claim if @is_absent_from(bytes) { succeeds and result == bytes }
-  claim if succeeds { result == @marked(bytes, @places(bytes)) }
-  claim if fails Leak { label } { @label_is_in(label, @marked(bytes, @places(bytes))) }
+  claim if succeeds { result == @with_markers(bytes) }
+  claim if fails Leak { label } { @survives(label, bytes) }
 
   // These two make a second scrub change nothing.
   claim if succeeds { @places(result).is_empty() }
