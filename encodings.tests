@@ -11,6 +11,11 @@ test decoded {
   :json, `\x \u12 \ud83d \ude00\ud83d \` => `\x \u12 \ud83d \ude00\ud83d \`
 }
 
+test "each of JSON's short escapes, and the ends of the surrogates' ranges" {
+  expect decoded(:json, `\"\\\/\b\f\n\r\t`) == "\"\\/\u{8}\u{c}\n\r\t"
+  expect decoded(:json, `\ud800\udc00\udbff\udfff`) == "\u{10000}\u{10ffff}"
+}
+
 test "what an encoder writes is decoded" (text: Text) {
   expect decoded(:percent, text.bytes.percent_encode()) == text
   expect decoded(:form, text.bytes.percent_encode(space_is_plus: true)) == text

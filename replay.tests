@@ -55,6 +55,11 @@ test "a stand-in of the same size is matched inside longer base64" {
   expect replay.reply_to(request).status == 201
 }
 
+test "a stand-in in the method is matched too" {
+  var replay = replay_of([(Request { method: "real/key+1", url: "/" }, Reply { status: 204 })])
+  expect replay.reply_to(Request { method: "a stand-in", url: "/" }).status == 204
+}
+
 test "a marker from a reply can be sent back" {
   var replay = replay_of([(Request { url: "/real%2Fkey%2B1" }, Reply { status: 204 })])
   expect replay.reply_to(Request { url: "/{marker("key").bytes.percent_encode()}" }).status == 204

@@ -6,6 +6,11 @@ pub fn scrubber_of(credentials: [(Str, Str)]) -> Scrubber {
   scrubber
 }
 
+// What a scrub makes of a text, before it checks that.
+pub fn unchecked_scrub(scrubber: Scrubber, text: Str) -> List<u8> {
+  scrubber.replace(text, scrubber.places(text))
+}
+
 test "every occurrence is replaced by a marker that names the label" {
   scrubber = scrubber_of([("api_token", "tok-123"), ("password", "pässword")])
   expect scrubber.scrub("tok-123tok-123 é pässword!")
