@@ -1,5 +1,7 @@
 // Holds the registered credentials, and replaces them with markers.
 
+part scrubber_terms
+
 import codec { Base64Options }
 import ./forms { Form }
 import ./occurrences { Occurrence }
@@ -53,75 +55,6 @@ pub fn marker(label: Str) -> Text {
   claim result == "__SCRUBBED_" + label + "__"
 
   "__SCRUBBED_{label}__"
-}
-
-// The forms that SPEC.md lists, written out here so that a slip in forms.stet can't change them.
-pub spec fn shows(bytes: [u8], value: [u8]) -> Bool {
-  bytes.contains(value)
-    or bytes.contains(codec.base64_with(value, Base64Options { url: false, padded: true }))
-    or bytes.contains(codec.base64_with(value, Base64Options { url: false, padded: false }))
-    or bytes.contains(codec.base64_with(value, Base64Options { url: true, padded: true }))
-    or bytes.contains(codec.base64_with(value, Base64Options { url: true, padded: false }))
-    or bytes.contains(value.percent_encode())
-}
-
-// Whether the value is there in a listed form, or under up to three encodings.
-pub spec fn carries(bytes: [u8], value: [u8]) -> Bool {
-  shows(bytes, value) or search.hides(bytes, value, 3)
-}
-
-pub spec fn Scrubber.has(self, label: [u8], value: [u8]) -> Bool {
-  any credential in @credentials {
-    credential.label.bytes == label and credential.value().bytes == value
-  }
-}
-
-pub spec fn Scrubber.has_label(self, label: [u8]) -> Bool {
-  any credential in @credentials { credential.label.bytes == label }
-}
-
-pub spec fn Scrubber.is_clean(self, bytes: [u8]) -> Bool {
-  every credential in @credentials { not shows(bytes, credential.value()) }
-}
-
-// Whether no credential is there at all. `is_clean` is only about the listed forms.
-pub spec fn Scrubber.is_absent_from(self, bytes: [u8]) -> Bool {
-  every credential in @credentials { not carries(bytes, credential.value()) }
-}
-
-// Whether a credential that has this label is there.
-pub spec fn Scrubber.label_is_in(self, label: [u8], bytes: [u8]) -> Bool {
-  any credential in @credentials {
-    credential.label.bytes == label and carries(bytes, credential.value())
-  }
-}
-
-// Whether one that has this label is still there once the markers are in.
-pub spec fn Scrubber.survives(self, label: [u8], bytes: [u8]) -> Bool {
-  @label_is_in(label, @with_markers(bytes))
-}
-
-pub spec fn Scrubber.with_markers(self, bytes: [u8]) -> [u8] { @marked(bytes, @places(bytes)) }
-
-// `bytes` with a marker in each of these places. Of a credential, it only looks at the label.
-spec fn Scrubber.marked(self, bytes: [u8], places: [Occurrence]) -> [u8] {
-  @marked_through(bytes, places) + between(bytes, end_of(places), bytes.size)
-}
-
-// The same, up to the end of the last place.
-spec fn Scrubber.marked_through(self, bytes: [u8], places: [Occurrence]) -> [u8] {
-  last = places.last() else return []
-  earlier = places[..places.size - 1]
-  credential = @credentials.get(last.credential) else return []
-  @marked_through(bytes, earlier)
-    + between(bytes, end_of(earlier), last.start)
-    + ("__SCRUBBED_" + credential.label + "__").bytes
-}
-
-spec fn end_of(places: [Occurrence]) -> Int { places.last()?.end else 0 }
-
-spec fn between(bytes: [u8], start: Int, end: Int) -> [u8] {
-  if 0 <= start <= end <= bytes.size { bytes[start..end] } else { [] }
 }
 
 pub fn Scrubber.new() -> Scrubber {
@@ -247,26 +180,6 @@ fn Scrubber.find(self, bytes: [u8]) -> List<Occurrence> {
   var values = List<Str>()
   for credential in @credentials { values.push(credential.value()) }
   found + search.find_encoded(bytes, values)
-}
-
-// Whether each occurrence is exactly a listed form of its credential, or else names one that's
-// encoded somewhere in `bytes`.
-spec fn Scrubber.are_in(self, found: [Occurrence], bytes: [u8]) -> Bool {
-  every one in found {
-    @credentials.get(one.credential) is some(credential)
-      and (search.hides(bytes, credential.value(), 3)
-        or any form in Form.all { occurrences.spells(one, bytes, form.of(credential.value())) })
-  }
-}
-
-spec fn Scrubber.covers_form(self, found: [Occurrence], bytes: [u8], form: Form) -> Bool {
-  every credential in @credentials {
-    occurrences.covers_all(found, bytes, form.of(credential.value()))
-  }
-}
-
-spec fn Scrubber.lacks(self, bytes: [u8], form: Form) -> Bool {
-  every credential in @credentials { not bytes.contains(form.of(credential.value())) }
 }
 
 fn Scrubber.find_form(self, bytes: [u8], form: Form) -> List<Occurrence> {
