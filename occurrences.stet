@@ -37,10 +37,6 @@ pub fn add_all(edit found: List<Occurrence>, text: [u8], spelling: [u8], credent
       }
     }
 
-    prove every at in from..=text.size {
-      appears_at(text, spelling, at) == appears_at(text[from..], spelling, at - from)
-    }
-
     start = from + (text[from..].find_bytes(spelling) else break)
     found.push(Occurrence { start, end: start + spelling.size, credential })
     from = start + 1
@@ -64,7 +60,6 @@ pub fn cover(take found: List<Occurrence>) -> List<Occurrence> {
     }
 
     invariant every one in chosen { found.has(one) and one.end <= covered }
-    invariant every i in 1..chosen.size { chosen[i - 1].end < chosen[i].end }
 
     var longest = found[next]
     first_uncovered = max(covered, longest.start)

@@ -147,10 +147,8 @@ fn Scrubber.places(self, bytes: [u8]) -> List<Occurrence> {
   claim every form in Form.all { @covers_form(result, bytes, form) }
 
   found = @find(bytes)
-  prove if not @is_clean(bytes) {
-    any one in found { one.start < one.end }
-  }
 
+  // A listed form that's there has a first byte, which the cover has to keep.
   prove every one in found {
     if one.start < one.end { occurrences.is_covered(found, one.start) }
   }
@@ -171,7 +169,6 @@ fn Scrubber.find(self, bytes: [u8]) -> List<Occurrence> {
       every earlier in Form.all[..done] { @lacks(bytes, earlier) }
     }
 
-    invariant @are_in(found, bytes)
     invariant every earlier in Form.all[..done] { @covers_form(found, bytes, earlier) }
 
     found.append(@find_form(bytes, form))
