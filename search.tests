@@ -37,6 +37,13 @@ test scrubbed {
   "hunter22", "aHVudGVy MjI="               => "aHVudGVy MjI="
 }
 
+test "a value is found in base64 whose lines are indented" {
+  // These are laid out as a property list and YAML lay out binary data.
+  expect scrubbed("hunter22", "<data>\n\tYW46aHVu\n\tdGVyMjI=\n\t</data>")
+    == "<data>\n\tYW46#\n\t</data>"
+  expect scrubbed("hunter22", "k: !!binary |\n  aHVudGVy\n  MjI=\n") == "k: !!binary |\n  #\n"
+}
+
 test "a value of a byte or two isn't read into ordinary words" {
   // As base64, "hAll" holds the byte "e", and "word" holds the two bytes of U+008A.
   expect scrubbed("e", "a hAll") == "a hAll"
