@@ -51,13 +51,14 @@ test "a value of a byte or two isn't read into ordinary words" {
   expect scrubbed("\u{8a}", "a woo=") == "a #"
 }
 
-type Wrapper = base64 | base64_url | base64_lines | percent | form | json
+type Wrapper = base64 | base64_url | base64_lines | base64_indented | percent | form | json
 
 fn Wrapper.wrap(self, text: Str) -> Text {
   match self {
     :base64 => codec.base64(text)
     :base64_url => codec.base64_url(text)
     :base64_lines => codec.base64_wrapped(text, 8)
+    :base64_indented => codec.base64_wrapped(text, 8).replace("\n", "\n \t")
     :percent => text.bytes.percent_encode()
     :form => text.bytes.percent_encode(space_is_plus: true)
     :json => json.quote(text)
@@ -74,6 +75,27 @@ test "a value is found under any three encodings, with text beside it in each" {
     expect scrubbed(value, text).count("#") == 1
     expect scrubbed(value, other) == other
   }
+}
+
+type LineWidth = Int where 1 <= it <= 76
+type Blank = space | tab
+
+test "however base64 is laid out in lines, just the value's digits are replaced" (
+  before: List<u8>,
+  after: List<u8>,
+  width: LineWidth,
+  indent: List<Blank>,
+) {
+  // The value is computed, since a string in this file could be drawn. It has no space of its own.
+  value = codec.hex([0x9f, 0x3c, 0xe1, 0x7b, 0x05])
+  line_break =
+    each("\n", "\r\n") + indent.map(blank => if blank is :tab { "\t" } else { " " }).join("")
+  digits = codec.base64_url(concat([before, value, after]))
+  text = digits.bytes.chunks(width).map(line => line.utf8_lossy()).join(line_break)
+
+  first = before.size * 8 / 6
+  end = ((before.size + value.size) * 8).ceil_div(6)
+  expect scrubbed(value, text).replace(line_break, "") == "{digits[..first]}#{digits[end..]}"
 }
 
 test "a value is found at each of the four places where base64 can begin in a run" {
