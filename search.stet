@@ -53,7 +53,7 @@ pub fn find_encoded(text: [u8], values: [Str]) -> List<Occurrence> {
     for byte in value.bytes { can_spell[byte] = true }
   }
 
-  search = Search { values, shortest, has_space: can_spell[' '], can_spell }
+  search = Search { values, shortest, has_space: values.any(value => value.has(' ')), can_spell }
   search.find(text, Layers {})
 }
 
@@ -111,7 +111,8 @@ fn Search.find_in_stretch(self, stretch: [u8], layers: Layers) -> List<Occurrenc
 fn Search.is_worth_decoding(self, stretch: [u8], encoding: Encoding) -> Bool {
   match encoding {
     :percent => stretch.has('%')
-    :form => @has_space and stretch.has('+')
+    // A space matters in a value, or where it indents base64 after a line break that's escaped.
+    :form => stretch.has('+') and (@has_space or stretch.has('%'))
     :json => stretch.has('\\')
     :base64(skip) => (stretch.size - skip) * 3 >= @shortest * 4
   }

@@ -42,6 +42,9 @@ test "a value is found in base64 whose lines are indented" {
   expect scrubbed("hunter22", "<data>\n\tYW46aHVu\n\tdGVyMjI=\n\t</data>")
     == "<data>\n\tYW46#\n\t</data>"
   expect scrubbed("hunter22", "k: !!binary |\n  aHVudGVy\n  MjI=\n") == "k: !!binary |\n  #\n"
+
+  // A form writes the indentation as +, though the value has no space.
+  expect scrubbed("hunter22", "k=aHVudGVy%0A++MjI%3D&") == "k=#&"
 }
 
 test "a value of a byte or two isn't read into ordinary words" {
