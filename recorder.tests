@@ -118,6 +118,25 @@ test "a gzip body is refused, whatever its headers say" {
   expect FixtureFolder.save never called
 }
 
+test "zlib, zstd and LZ4 are refused in their less common layouts too" {
+  (value, hex) = each(
+    // zlib with a 4 KiB window.
+    ("tok-123", "48892bc9cfd6353432060009c20212"),
+    // zlib that happens to be valid UTF-8.
+    ("123456", "78013334323631350300042e0136"),
+    // What `pzstd` writes, which begins with a frame to skip.
+    ("111111111111", "502a4d18040000001500000028b52ffd045845000010313101000ac0022817bcc3"),
+    // What `lz4 -l` writes.
+    ("111111111111", "02214c180a0000001e310100503131313131"),
+  )
+
+  body = codec.from_hex(hex) else panic("it isn't hex")
+  expect recorder_of(body).save("a.json", scrubber_of([("key", value)])) fails FixtureError {
+    problem: :compressed_body,
+    ..,
+  }
+}
+
 test "a folder that fails is reported" {
   FixtureFolder.save.answer_next(each(:timed_out, :canceled, :malformed))
   expect Recorder.new().save("a", Scrubber.new()) fails FixtureError { problem: :no_answer, .. }
