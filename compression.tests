@@ -1,4 +1,7 @@
 import codec
+import gzip
+import lz4
+import zstd
 import ./exchanges { Reply, Request }
 
 fn counts_as_compressed(name: Str, value: Str, body: [u8]) -> Bool {
@@ -45,4 +48,57 @@ test "a format that has a signature is recognized with no header" {
   body = codec.from_hex("{start}ff") else panic("it isn't hex")
   expect counts_as_compressed("accept", "*/*", body)
   expect not counts_as_compressed("accept", "*/*", concat([[0], body]))
+}
+
+// Even zlib's smallest window holds this much.
+type Contents = List<u8> where it.size <= 256
+
+// RFC 1950 begins a stream with its window and its level, and makes those a multiple of 31.
+fn zlib_of(contents: [u8], window: u8, level: u8) -> List<u8> {
+  header = (Int(window) * 16 + 8) * 256 + Int(level) * 64
+  concat([u16(header.round_up(31)).be_bytes(), gzip.compress(contents, format: :zlib)[2..]])
+}
+
+test "any zlib stream counts, whatever its window and level" (contents: Contents, after: Contents) {
+  body = zlib_of(contents, u8(each(0..8)), u8(each(0..4)))
+  expect gzip.decompress(body, format: :zlib) == contents
+  expect counts_as_compressed("accept", "*/*", body + after)
+}
+
+test "a zlib stream counts however much it unpacks to" {
+  // A run of one byte only ever refers a little way back, so it suits a small window.
+  expect counts_as_compressed("accept", "*/*", zlib_of(List.filled(8 << 20, u8(0)), 4, 2))
+}
+
+test "zstd and LZ4 count, whatever frames to skip come first" (
+  contents: Contents,
+  skipped: List<Contents>,
+) {
+  kind = u32(each(0..16))
+  var body = List<u8>()
+  for frame in skipped {
+    body.put_le32(0x184d2a50 + kind)
+    body.put_le32(u32(frame.size))
+    body.extend(frame)
+  }
+
+  expect counts_as_compressed("accept", "*/*", body + zstd.compress(contents))
+  expect counts_as_compressed("accept", "*/*", body + lz4.compress(contents))
+}
+
+test "a format counts even if its bytes happen to be valid UTF-8" {
+  // These begin LZ4, its legacy frame, a frame to skip and zip.
+  body = each("\u{4}\"M\u{18}", "\u{2}!L\u{18}", "P*M\u{18}", "PK\u{3}\u{4}")
+  expect counts_as_compressed("accept", "*/*", "{body} and ASCII")
+}
+
+test "text that begins as a format does isn't compressed" {
+  expect not counts_as_compressed("accept", "*/*", each("x^2 + 1", "BZh9", "HK$ 20", "P*M", "PK"))
+}
+
+test "a protobuf message doesn't count, though it may begin as zlib with a small window does" {
+  // Its field 1 is a number, and its field 2 is two bytes.
+  number = each(0..256)
+  varint: List<u8> = if number < 128 { [u8(number)] } else { [u8(number), 1] }
+  expect not counts_as_compressed("accept", "*/*", concat([[0x08], varint, [0x12, 2, 0xff, 0xfe]]))
 }
