@@ -11,7 +11,11 @@ pub type Recorder { captured: Unscrubbed<List<Exchange>> }
 
 fn Recorder.unscrubbed(self) -> [Exchange] { reveal @captured }
 
-pub fn Recorder.new() -> Recorder { Recorder { captured: Unscrubbed(List<Exchange>()) } }
+pub fn Recorder.new() -> Recorder {
+  claim result.unscrubbed().is_empty()
+
+  Recorder { captured: Unscrubbed(List<Exchange>()) }
+}
 
 pub fn Recorder.capture(edit self, take request: Request, take reply: Reply) uses nothing {
   claim @unscrubbed()

@@ -67,11 +67,9 @@ pub fn Scrubber.new() -> Scrubber {
 // but a value has only one label, or its marker would depend on the order of these calls.
 pub fn Scrubber.register(edit self, label: Str, value: Str) fails RegisterError uses nothing {
   claim succeeds
-    == (Label.of(copy label) is not none
-      and not value.is_empty()
-      and every known in old @credentials {
-        if known.value() == value { known.label == label }
-      })
+    == (is_label(label) and not value.is_empty() and every known in old @credentials {
+      if known.value() == value { known.label == label }
+    })
 
   // It adds this credential if it succeeds, and no other is added or lost.
   claim every other_label: List<u8> {

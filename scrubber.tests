@@ -70,6 +70,10 @@ test "a registration that can't work is refused" {
   expect scrubber.scrub("value tok-123") == "value __SCRUBBED_api_token__"
 }
 
+test "a label can have letters of either case, digits, _, - and ." {
+  expect scrubber_of([("X-Api.key_2", "tok-123")]).scrub("tok-123") == "__SCRUBBED_X-Api.key_2__"
+}
+
 test "each base64 and percent-encoded form is replaced, padding and all" {
   form = each("cD9+IH8+Pz8/Lw==", "cD9+IH8+Pz8/Lw", "cD9-IH8-Pz8_Lw==", "cD9-IH8-Pz8_Lw")
   scrubber = scrubber_of([("key", "p?~ \u{7f}>???/")])
