@@ -1,5 +1,18 @@
 # Notes
 ## Open questions
+- **Should compression inside a body be unpacked and searched?** A credential in a gzipped gRPC
+  message, a form's gzipped part, base64 of gzip, or a PDF is saved with no warning. The alternatives
+  are to unpack those, or to refuse them all, which would rule out most PDFs and images.
+- **Should more spellings count as the value?** These are saved with no warning: `p&ss` as `p&amp;ss`
+  in HTML or XML, `ä` as Latin-1's `%E4`, a value that quoted-printable mail splits, a cookie that's
+  registered percent-encoded and echoed decoded, and four layers of encoding. Each could be added,
+  at a cost in time. HTML's is the likeliest to be met.
+- **Should a body that was unpacked, but kept its `content-encoding`, be saved if it isn't text?** A
+  PNG with a leftover or empty header is refused until the caller drops the header. The alternative
+  is to trust the body's first bytes where the header names a format that has a signature.
+- **Should a replay match more stand-ins?** It compares scrubbed requests, so it fails for `token`
+  under `api_token`, and in the other cases that README.md gives. The alternative is to put each
+  stand-in back into the recorded request, which needs the fixture to say how it was encoded.
 - **What should scrubbing return when a marker itself spells a value,** as with the value `token`
   under the label `api_token`? It can't both use the marker and leave the value out, so it fails and
   names the label, as the recorder does.
