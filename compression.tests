@@ -1,7 +1,5 @@
 import codec
 import gzip
-import lz4
-import zstd
 import ./exchanges { Reply, Request }
 
 fn counts_as_compressed(name: Str, value: Str, body: [u8]) -> Bool {
@@ -70,10 +68,7 @@ test "a zlib stream counts however much it unpacks to" {
   expect counts_as_compressed("accept", "*/*", zlib_of(List.filled(8 << 20, u8(0)), 4, 2))
 }
 
-test "zstd and LZ4 count, whatever frames to skip come first" (
-  contents: Contents,
-  skipped: List<Contents>,
-) {
+test "zstd and LZ4 count, whatever frames to skip come first" (skipped: List<Contents>) {
   kind = u32(each(0..16))
   var body = List<u8>()
   for frame in skipped {
@@ -82,8 +77,14 @@ test "zstd and LZ4 count, whatever frames to skip come first" (
     body.extend(frame)
   }
 
-  expect counts_as_compressed("accept", "*/*", body + zstd.compress(contents))
-  expect counts_as_compressed("accept", "*/*", body + lz4.compress(contents))
+  // These are what `zstd`, `lz4` and `lz4 -l` make of "tok-123".
+  hex = each(
+    "28b52ffd0458390000746f6b2d31323327fbf859",
+    "04224d186440a707000080746f6b2d313233000000009b1791fa",
+    "02214c180800000070746f6b2d313233",
+  )
+  body.extend(codec.from_hex(hex) else panic("it isn't hex"))
+  expect counts_as_compressed("accept", "*/*", body)
 }
 
 test "a format counts even if its bytes happen to be valid UTF-8" {
