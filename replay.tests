@@ -126,3 +126,18 @@ test "a fixture that can't be loaded isn't named with its credential" {
     problem: :folder(:missing),
   }
 }
+
+test "a password that's escaped for XML isn't saved, and its stand-in is matched" {
+  var recorder = Recorder.new()
+  real = Request { method: "POST", url: "/login", body: "<pw>Tr0ub&amp;dor&lt;3</pw>".bytes }
+  recorder.capture(real, Reply { body: "ok".bytes })
+  recorder.save("a.json", scrubber_of([("password", "Tr0ub&dor<3")]))
+  expect not FixtureFolder.files["a.json"].contains("Tr0ub")
+
+  var replay = Replay.load("a.json", scrubber_of([("password", "stand&in")]))
+  expect replay.reply_to(Request { ..real, body: "<pw>stand&amp;in</pw>".bytes }).body == "ok".bytes
+  expect replay.reply_to(Request { url: "/?pw=stand&#38;in" }) fails FixtureError {
+    problem: :not_recorded("GET /?pw=__SCRUBBED_password__"),
+    ..,
+  }
+}
