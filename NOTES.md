@@ -3,10 +3,10 @@
 - **Should compression inside a body be unpacked and searched?** A credential in a gzipped gRPC
   message, a form's gzipped part, base64 of gzip, or a PDF is saved with no warning. The alternatives
   are to unpack those, or to refuse them all, which would rule out most PDFs and images.
-- **Should more spellings count as the value?** These are saved with no warning: `p&ss` as `p&amp;ss`
-  in HTML or XML, `ä` as Latin-1's `%E4`, a value that quoted-printable mail splits, a cookie that's
+- **Should more spellings count as the value?** These are saved with no warning: `ä` as
+  Latin-1's `%E4`, a value that quoted-printable mail splits, a cookie that's
   registered percent-encoded and echoed decoded, and four layers of encoding. Each could be added,
-  at a cost in time. HTML's is the likeliest to be met.
+  at a cost in time.
 - **Should a body that was unpacked, but kept its `content-encoding`, be saved if it isn't text?** A
   PNG with a leftover or empty header is refused until the caller drops the header. The alternative
   is to trust the body's first bytes where the header names a format that has a signature.
@@ -23,9 +23,10 @@
   refused, even if it has no credential. That includes formats that are zips, such as .xlsx.
 
 ## Rules that must always hold
-1. No credential that I registered reaches the disk: not raw, not in base64, not percent-encoded.
+1. No credential that I registered reaches the disk: not raw, not in base64, not percent-encoded,
+   and not escaped for HTML or XML.
 2. If one would survive, nothing is written, and I'm told which label and which file.
-3. A text with no credential in it comes back byte for byte.
+3. A text with no credential in it comes back byte for byte, references and all.
 4. Scrubbing a scrubbed text changes nothing.
 5. A marker depends only on its label, so a credential has the same marker in every fixture.
 6. Recording writes only inside the fixture folder.

@@ -11,6 +11,26 @@ test decoded {
   :json, `\x \u12 \ud83d \ude00\ud83d \` => `\x \u12 \ud83d \ude00\ud83d \`
 }
 
+test decoded {
+  :html, "&amp;&lt;&gt;&quot;&apos;&amp;lt;" => `&<>"'&lt;`
+  :html, "&#65;&#x4a;&#X4A;&&#000228;"       => "AJJ&ä"
+  :html, "&#0;&#xD7FF;&#xE000;&#1114111;"    => "\u{0}\u{d7ff}\u{e000}\u{10ffff}"
+}
+
+test "anything else after an & is plain text" {
+  text = each(
+    "& &; &amp &AMP; &auml; &#; &#x; &#65 &#4a; &#xg; &#+65; &# 65;",
+    "&#xD800; &#xDFFF; &#1114112; &#4294967361; &#18446744073709551681;",
+    "&",
+    "&#",
+    "&#x",
+    "&#x41",
+  )
+
+  expect decoded(:html, text) == text
+  expect not has_reference(text)
+}
+
 test "each of JSON's short escapes, and the ends of the surrogates' ranges" {
   expect decoded(:json, `\"\\\/\b\f\n\r\t`) == "\"\\/\u{8}\u{c}\n\r\t"
   expect decoded(:json, `\ud800\udc00\udbff\udfff`) == "\u{10000}\u{10ffff}"

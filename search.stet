@@ -115,6 +115,8 @@ fn Search.is_worth_decoding(self, stretch: [u8], encoding: Encoding) -> Bool {
     :form => stretch.has('+') and (@has_space or stretch.has('%'))
     :json => stretch.has('\\')
     :base64(skip) => (stretch.size - skip) * 3 >= @shortest * 4
+    // The & between a URL's parameters is common, so it takes a whole reference.
+    :html => stretch.has('&') and encodings.has_reference(stretch)
   }
 }
 

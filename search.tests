@@ -154,13 +154,22 @@ test "each of several credentials is found under any two encodings, and gets its
 }
 
 test "a value is found right after the byte that ends a stretch" {
-  expect scrubbed("a/b", "a%2fb;a%2fb;a%2fb") == "#;#;#"
+  expect scrubbed("a/b", "a%2fb,a%2fb,a%2fb;a%2fb") == "#,#,#;#"
 }
 
 // The search with no shortcuts. It decodes the whole text in every way, and looks for one value.
 fn plainly_hides(text: [u8], value: Str, times: Int) -> Bool {
   if times <= 0 { return false }
-  for encoding in [Encoding.percent, :form, :json, :base64(0), :base64(1), :base64(2), :base64(3)] {
+  for encoding in [
+    Encoding.percent,
+    :form,
+    :json,
+    :base64(0),
+    :base64(1),
+    :base64(2),
+    :base64(3),
+    :html,
+  ] {
     if encoding is :base64(_) and value.size < 3 { continue }
     decoded = encoding.decode(text)
     if decoded.contains(value) or plainly_hides(decoded, value, times - 1) { return true }

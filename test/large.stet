@@ -48,6 +48,9 @@ fn main() {
     round_trip("base64", codec.base64_wrapped(concat([noise(size / 4 * 3), token])), 1)
     round_trip("only the token", filled_with(token), size / token.size)
     round_trip("only escapes", filled_with(`%2525\\\\+a`) + token, 1)
+
+    line = "<td>Tom &amp; Jerry&#39;s &lt;caf&#xE9;&gt; &amp;amp; tok&#47;8f3a&#x2B;c41d 07be</td>"
+    round_trip("references", filled_with(line), size / line.size)
   }
 
   io.remove("tmp/large/large.json")
