@@ -141,3 +141,17 @@ test "a password that's escaped for XML isn't saved, and its stand-in is matched
     ..,
   }
 }
+
+test "a cookie that's echoed decoded isn't saved, and its stand-in is matched" {
+  var recorder = Recorder.new()
+  recorder.capture(Request { url: "/s:ab12.Xy/z9" }, Reply { body: "s:ab12.Xy/z9".bytes })
+  recorder.save("a.json", scrubber_of([("session", "s%3Aab12.Xy%2Fz9")]))
+  expect not FixtureFolder.files["a.json"].contains("ab12")
+
+  var replay = Replay.load("a.json", scrubber_of([("session", "s%3Astand-in")]))
+  expect replay.reply_to(Request { url: "/s:stand-in" }).body == "__SCRUBBED_session__".bytes
+  expect replay.reply_to(Request { url: "/s:stand-in" }) fails FixtureError {
+    problem: :not_recorded("GET /__SCRUBBED_session__"),
+    ..,
+  }
+}
