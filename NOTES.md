@@ -4,8 +4,8 @@
   message, a form's gzipped part, base64 of gzip, or a PDF is saved with no warning. The alternatives
   are to unpack those, or to refuse them all, which would rule out most PDFs and images.
 - **Should more spellings count as the value?** These are saved with no warning: `ä` as
-  Latin-1's `%E4`, a value that quoted-printable mail splits, a cookie that's
-  registered percent-encoded and echoed decoded, and four layers of encoding. Each could be added,
+  Latin-1's `%E4`, a value that quoted-printable mail splits,
+  and four layers of encoding. Each could be added,
   at a cost in time.
 - **Should a body that was unpacked, but kept its `content-encoding`, be saved if it isn't text?** A
   PNG with a leftover or empty header is refused until the caller drops the header. The alternative
@@ -24,11 +24,12 @@
 
 ## Rules that must always hold
 1. No credential that I registered reaches the disk: not raw, not in base64, not percent-encoded,
-   and not escaped for HTML or XML.
+   not escaped for HTML or XML, and not decoded from its own percent escapes.
 2. If one would survive, nothing is written, and I'm told which label and which file.
 3. A text with no credential in it comes back byte for byte, references and all.
 4. Scrubbing a scrubbed text changes nothing.
-5. A marker depends only on its label, so a credential has the same marker in every fixture.
+5. A marker depends only on its label, so a credential has the same marker in every fixture,
+   whatever the order in which I registered.
 6. Recording writes only inside the fixture folder.
 7. The package never prints a credential, even in an error, unless I put it in a label.
 

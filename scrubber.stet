@@ -17,17 +17,24 @@ pub type Label = Text where not it.is_empty() and it.bytes.all(c => label_charac
 // Only this module can look inside, and even a debug trace shows just the type.
 sealed Hidden
 
-type Credential { label: Label, hidden: Hidden<Text> }
+// A value that was registered, or else another spelling of one, which is looked for in the same
+// way.
+type Credential { label: Label, is_registered: Bool, hidden: Hidden<Text> }
 
 fn Credential.value(self) -> Str { reveal @hidden }
+
+// Of two credentials in the very same place, the one that sorts first by this gets its marker.
+fn Credential.precedence(self) -> (Int, Str) {
+  if @is_registered { (0, "") } else { (1, @label) }
+}
 
 pub type Scrubber { credentials: List<Credential> }
   claim every credential in @credentials { not credential.value().is_empty() }
 
-  // A value has only one label, and so only one marker.
+  // A registered value has only one label, and so only one marker.
   claim every a in @credentials {
     every b in @credentials {
-      if a.value() == b.value() { a.label == b.label }
+      if a.is_registered and b.is_registered and a.value() == b.value() { a.label == b.label }
     }
   }
 
@@ -68,7 +75,7 @@ pub fn Scrubber.new() -> Scrubber {
 pub fn Scrubber.register(edit self, label: Str, value: Str) fails RegisterError uses nothing {
   claim succeeds
     == (is_label(label) and not value.is_empty() and every known in old @credentials {
-      if known.value() == value { known.label == label }
+      if known.is_registered and known.value() == value { known.label == label }
     })
 
   // It adds this credential if it succeeds, and no other is added or lost.
@@ -82,12 +89,28 @@ pub fn Scrubber.register(edit self, label: Str, value: Str) fails RegisterError 
 
   checked = Label.of(copy label) else fail :bad_label
   if value.is_empty() { fail :empty_value(checked) }
-  if @credentials.first_where(known => known.value() == value) is some(known) {
+  if @credentials.first_where(known => known.is_registered and known.value() == value)
+      is some(known) {
     if known.label != label { fail :already_registered(known.label) }
     return
   }
 
-  @credentials.push(Credential { label: checked, hidden: Hidden(copy value) })
+  @credentials.push(Credential { label: checked, is_registered: true, hidden: Hidden(copy value) })
+  for spelling in other_spellings(value) {
+    @credentials.push(Credential { label: checked, is_registered: false, hidden: Hidden(spelling) })
+  }
+
+  @credentials.sort_by(credential => credential.precedence())
+}
+
+// What a value counts as besides itself: the text that its percent escapes decode to.
+fn other_spellings(value: Str) -> List<Text> {
+  var spellings = List<Text>()
+  if value.bytes.percent_decode_lenient().into_text() is some(decoded) and decoded != value {
+    spellings.push(decoded)
+  }
+
+  spellings
 }
 
 // Replaces each credential in `text` with its marker. Fails if one would still be there, which
