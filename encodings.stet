@@ -4,7 +4,7 @@
 // `form` is percent-encoding with + for a space, `json` is the escapes of a JSON string, and `html`
 // is the character references of HTML and XML. Base64 comes in groups of four digits, and it may
 // begin anywhere in a run of such digits, as it does in a URL's path. So `skip` says how many at
-// the start of each run to leave out.
+// the start of a run to leave out.
 pub type Encoding = percent | form | json | base64(skip: Int) | html
 
 pub const all: List<Encoding> = [
@@ -35,10 +35,16 @@ pub const characters = ascii_set_where(
   c => base64_digit(c) is not none or c is '=' | '%' | '\\' | '&' | '#' | ';' or blanks.has(c)
 )
 
-// Stands for the text between two runs of base64. It isn't UTF-8, so no credential has it.
-const gap: u8 = 0xff
-
+const base64_alphabets = ascii_set_where(c => base64_digit(c) is not none)
 const base64_digits = List.filled_by(256, byte => base64_digit(u8(byte)))
+
+// Returns the end of the piece of `text` that begins at `start`, and has to be decoded by itself.
+// For base64 that's one run and what follows it, up to the next. The others take a text whole.
+pub fn Encoding.end_of_piece(self, text: [u8], start: Int) -> Int {
+  if self is not :base64(_) { return text.size }
+  end = end_of_base64(text, start)
+  end + text[end..].find_in_or_end(base64_alphabets)
+}
 
 // Calls `emit` with each decoded byte, and the start and end of the part of `text` that spells it.
 pub fn Encoding.each_byte(self, text: [u8], emit: fn(u8, Int, Int)) {
@@ -145,20 +151,23 @@ fn reference_at(text: [u8], at: Int) -> (Char, Int)? {
   (try Char.of(try u32.of(code)), end + 1 - at)
 }
 
-// Reads both alphabets, and passes over a line break and the next line's indentation. Each byte is
-// spelled by the two digits that hold its bits, and the last one by the padding too.
-fn each_base64_byte(text: [u8], skip: Int, emit: fn(u8, Int, Int)) {
-  var position = -skip, previous: u8 = 0, previous_at = 0, is_between_lines = false
-  for at, character in text {
-    is_between_lines = character is '\r' | '\n' or is_between_lines and character is ' ' | '\t'
-    digit = base64_digits[character] else {
-      if not is_between_lines {
-        if position > 1 { emit(gap, at, at + 1) }
-        position = -skip
-      }
+// Returns where the base64 that begins at `start` ends. It passes over a line break and the next
+// line's indentation.
+fn end_of_base64(text: [u8], start: Int) -> Int {
+  var at = text.skip(start, base64_alphabets)
+  while text.get(at) is some('\r' | '\n') {
+    at = text.skip(text.skip(at, blanks), base64_alphabets)
+  }
 
-      continue
-    }
+  at
+}
+
+// Reads the run that `text` begins with, in either alphabet. Each byte is spelled by the two digits
+// that hold its bits, and the last one by the padding too.
+fn each_base64_byte(text: [u8], skip: Int, emit: fn(u8, Int, Int)) {
+  var position = -skip, previous: u8 = 0, previous_at = 0
+  for at, character in text[..end_of_base64(text, 0)] {
+    digit = base64_digits[character] else continue
 
     // Until the skipped digits have passed, the remainder is negative.
     match position % 4 {

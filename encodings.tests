@@ -46,5 +46,12 @@ test "base64 is decoded wherever it begins in a run" (bytes: List<u8>) {
   skip = each(0..4)
   text = each(codec.base64(bytes), codec.base64_url(bytes), codec.base64_wrapped(bytes, 4))
   decoding = Encoding.base64(skip).decode("x".repeat(skip) + text)
-  expect decoding == if text.contains("=") { bytes + [gap] } else { bytes }
+  expect decoding == bytes
+}
+
+test "each run of base64 is a piece by itself" {
+  text = "YW\r\n Jj ZGU=, Zg"
+  expect [0, 8, 14].map(start => Encoding.base64(0).end_of_piece(text, start)) == [8, 14, 16]
+  expect decoded(:base64(0), text) == "abc"
+  expect Encoding.percent.end_of_piece(text, 0) == text.size
 }

@@ -3,6 +3,10 @@
 // The bytes from `start` up to `end` spell the credential that has this index.
 pub data Occurrence { start: Size, end: Size, credential: Size }
 
+pub fn Occurrence.moved_by(self, offset: Size) -> Occurrence {
+  Occurrence { ..self, start: offset + @start, end: offset + @end }
+}
+
 pub spec fn spells(one: Occurrence, text: [u8], spelling: [u8]) -> Bool {
   appears_at(text, spelling, one.start) and one.end == one.start + spelling.size
 }

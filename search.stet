@@ -75,9 +75,7 @@ fn Search.find(self, text: [u8], layers: Layers) -> List<Occurrence> {
     while end < text.size and @can_spell[text[end]] { end += 1 }
 
     // allow(may-not-terminate): each round adds a layer, and `max_layers` limits those.
-    for one in @find_in_stretch(text[start..end], layers) {
-      found.push(Occurrence { ..one, start: start + one.start, end: start + one.end })
-    }
+    for one in @find_in_stretch(text[start..end], layers) { found.push(one.moved_by(start)) }
 
     start = end + 1
   }
@@ -99,24 +97,37 @@ fn Search.find_in_stretch(self, stretch: [u8], layers: Layers) -> List<Occurrenc
 
   if layers.count >= max_layers { return found }
   for encoding in encodings.all {
-    if not @is_worth_decoding(stretch, encoding) { continue }
-    has_base64 = layers.has_base64 or encoding is :base64(_)
-    inner = @find(encoding.decode(stretch), Layers { count: layers.count + 1, has_base64 })
-    if not inner.is_empty() { found.append(locate(inner, stretch, encoding)) }
+    var start = 0
+    while start < stretch.size {
+      end = encoding.end_of_piece(stretch, start)
+      if @is_worth_decoding(stretch[start..end], encoding) {
+        for one in @find_under(encoding, stretch[start..end], layers) {
+          found.push(one.moved_by(start))
+        }
+      }
+
+      start = end
+    }
   }
 
   found
 }
 
-fn Search.is_worth_decoding(self, stretch: [u8], encoding: Encoding) -> Bool {
+fn Search.find_under(self, encoding: Encoding, piece: [u8], layers: Layers) -> List<Occurrence> {
+  has_base64 = layers.has_base64 or encoding is :base64(_)
+  inner = @find(encoding.decode(piece), Layers { count: layers.count + 1, has_base64 })
+  if inner.is_empty() { [] } else { locate(inner, piece, encoding) }
+}
+
+fn Search.is_worth_decoding(self, piece: [u8], encoding: Encoding) -> Bool {
   match encoding {
-    :percent => stretch.has('%')
+    :percent => piece.has('%')
     // A space matters in a value, or where it indents base64 after a line break that's escaped.
-    :form => stretch.has('+') and (@has_space or stretch.has('%'))
-    :json => stretch.has('\\')
-    :base64(skip) => (stretch.size - skip) * 3 >= @shortest * 4
+    :form => piece.has('+') and (@has_space or piece.has('%'))
+    :json => piece.has('\\')
+    :base64(skip) => (piece.size - skip) * 3 >= @shortest * 4
     // The & between a URL's parameters is common, so it takes a whole reference.
-    :html => stretch.has('&') and encodings.has_reference(stretch)
+    :html => piece.has('&') and encodings.has_reference(piece)
   }
 }
 

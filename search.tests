@@ -171,8 +171,12 @@ fn plainly_hides(text: [u8], value: Str, times: Int) -> Bool {
     :html,
   ] {
     if encoding is :base64(_) and value.size < 3 { continue }
-    decoded = encoding.decode(text)
-    if decoded.contains(value) or plainly_hides(decoded, value, times - 1) { return true }
+    var start = 0
+    while start < text.size {
+      decoded = encoding.decode(text[start..])
+      if decoded.contains(value) or plainly_hides(decoded, value, times - 1) { return true }
+      start = encoding.end_of_piece(text, start)
+    }
   }
 
   false
