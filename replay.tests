@@ -155,3 +155,19 @@ test "a cookie that's echoed decoded isn't saved, and its stand-in is matched" {
     ..,
   }
 }
+
+test "a password in Latin-1 isn't saved, and its stand-in is matched" {
+  var recorder = Recorder.new()
+  reply = Reply { body: concat([[0xbb], "p", [0xe4], "ssword1", [0xab]]) }
+  recorder.capture(Request { url: "/?pw=p%E4ssword1" }, reply)
+  recorder.save("a.json", scrubber_of([("password", "pässword1")]))
+  expect not FixtureFolder.files["a.json"].contains("ssword1")
+
+  var replay = Replay.load("a.json", scrubber_of([("password", "ständ-in")]))
+  request = Request { url: "/?pw=st%E4nd-in" }
+  expect replay.reply_to(request).body == concat([[0xbb], "__SCRUBBED_password__", [0xab]])
+  expect replay.reply_to(request) fails FixtureError {
+    problem: :not_recorded("GET /?pw=__SCRUBBED_password__"),
+    ..,
+  }
+}

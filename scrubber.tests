@@ -237,3 +237,24 @@ test "each spelling has the same marker, whatever the order of registration" (
     expect scrubber.scrub(text) == marker(expected)
   }
 }
+
+test "a value whose characters are all in Latin-1 also counts as those bytes" {
+  scrubber = scrubber_of([("password", "pässword1")])
+  expect scrubber.scrub("Basic YW5uOnDkc3N3b3JkMQ==") == "Basic YW5uO__SCRUBBED_password__"
+  expect scrubber.scrub("pw=p%E4ssword1&x=1") == "pw=__SCRUBBED_password__&x=1"
+  expect scrubber.scrub_bytes(concat(["p", [0xe4], "ssword1"])) == "__SCRUBBED_password__".bytes
+  expect scrubber.scrub("p&#228;ssword1") == "__SCRUBBED_password__"
+  expect scrubber.check("p%e4ssword1") fails Leak { label: "password" }
+}
+
+test "Latin-1 that's itself a registered value has that value's label" {
+  // The Latin-1 of "Ã©" is the UTF-8 of "é".
+  scrubber = in_either_order(("a", "cafÃ©99"), ("b", "café99"))
+  expect scrubber.scrub("cafÃ©99 café99 caf%E999") == "__SCRUBBED_a__ __SCRUBBED_b__ __SCRUBBED_b__"
+}
+
+test "Latin-1 that's also another value's decoding has the first of their labels" {
+  (latin1, escaped) = each(("a", "b"), ("b", "a"))
+  scrubber = in_either_order((latin1, "cafÃ©99"), (escaped, "caf%C3%A999"))
+  expect scrubber.scrub("café99") == "__SCRUBBED_a__"
+}
