@@ -1,12 +1,17 @@
 # Notes
 ## Open questions
+- **Do a value's Latin-1 bytes count inside valid UTF-8?** With `©2024pw` registered, the text
+  `é2024pw` has those bytes, since `é` ends with the byte of `©`. It's taken to have no credential,
+  and is left alone. The price is that Latin-1 is missed if the whole text or decoding happens to be
+  valid UTF-8, as `geheimß«` is with no other accents near it. The alternative is to replace the
+  whole character, which for the value `§` would spoil every `ç`.
+- **Does a value's decoding count in Latin-1 too?** The ticket gives each spelling only to the value,
+  so with `p%C3%A4ss` registered, `päss` is found and `p%E4ss` isn't. Registering `päss` finds both.
 - **Should compression inside a body be unpacked and searched?** A credential in a gzipped gRPC
   message, a form's gzipped part, base64 of gzip, or a PDF is saved with no warning. The alternatives
   are to unpack those, or to refuse them all, which would rule out most PDFs and images.
-- **Should more spellings count as the value?** These are saved with no warning: `ä` as
-  Latin-1's `%E4`, a value that quoted-printable mail splits,
-  and four layers of encoding. Each could be added,
-  at a cost in time.
+- **Should more spellings count as the value?** These are saved with no warning: a value that
+  quoted-printable mail splits, and four layers of encoding. Each could be added, at a cost in time.
 - **Should a body that was unpacked, but kept its `content-encoding`, be saved if it isn't text?** A
   PNG with a leftover or empty header is refused until the caller drops the header. The alternative
   is to trust the body's first bytes where the header names a format that has a signature.
@@ -24,7 +29,7 @@
 
 ## Rules that must always hold
 1. No credential that I registered reaches the disk: not raw, not in base64, not percent-encoded,
-   not escaped for HTML or XML, and not decoded from its own percent escapes.
+   not escaped for HTML or XML, not decoded from its own percent escapes, and not in Latin-1.
 2. If one would survive, nothing is written, and I'm told which label and which file.
 3. A text with no credential in it comes back byte for byte, references and all.
 4. Scrubbing a scrubbed text changes nothing.
@@ -37,6 +42,7 @@
 - Where credentials overlap, every byte of each is replaced. One that's wholly inside others gets no
   marker of its own.
 - Where one credential is exactly a form of another, its own label's marker is used.
+- A marker in a text replaces whole characters, even if Latin-1 was found in only a part of one.
 - If scrubbing changes a body's size, its `content-length` header is changed to match.
 - A `content-encoding` or `transfer-encoding` of `identity` doesn't make a body count as compressed.
 - Saving replaces the whole fixture, and creates the fixture folder if it's missing.

@@ -5,17 +5,22 @@
 // is the character references of HTML and XML. Base64 comes in groups of four digits, and it may
 // begin anywhere in a run of such digits, as it does in a URL's path. So `skip` says how many at
 // the start of a run to leave out.
-pub type Encoding = percent | form | json | base64(skip: Int) | html
+pub type Encoding = percent | form | json(Charset) | base64(skip: Int) | html(Charset)
+
+// An escape stands for a character, which has to be written as the plain ones around it are.
+pub type Charset = utf8 | latin1
 
 pub const all: List<Encoding> = [
   :percent,
   :form,
-  :json,
+  :json(:utf8),
   :base64(0),
   :base64(1),
   :base64(2),
   :base64(3),
-  :html,
+  :html(:utf8),
+  :json(:latin1),
+  :html(:latin1),
 ]
 
 const blanks = ascii_set("\r\n \t")
@@ -51,9 +56,9 @@ pub fn Encoding.each_byte(self, text: [u8], emit: fn(u8, Int, Int)) {
   match self {
     :percent => each_percent_byte(text, false, emit)
     :form => each_percent_byte(text, true, emit)
-    :json => each_unescaped_byte(text, '\\', json_escape_at, emit)
+    :json(charset) => each_unescaped_byte(text, charset, '\\', json_escape_at, emit)
     :base64(skip) => each_base64_byte(text, skip, emit)
-    :html => each_unescaped_byte(text, '&', reference_at, emit)
+    :html(charset) => each_unescaped_byte(text, charset, '&', reference_at, emit)
   }
 }
 
@@ -80,6 +85,7 @@ fn each_percent_byte(text: [u8], plus_is_space: Bool, emit: fn(u8, Int, Int)) {
 // For an encoding whose escapes each begin with `opener`, and stand for one character.
 fn each_unescaped_byte(
   text: [u8],
+  charset: Charset,
   opener: u8,
   escape_at: fn([u8], Int) -> (Char, Int)?,
   emit: fn(u8, Int, Int),
@@ -87,7 +93,12 @@ fn each_unescaped_byte(
   var at = 0
   while at < text.size {
     if text[at] == opener and escape_at(text, at) is some((char, size)) {
-      for byte in "{char}".bytes { emit(byte, at, at + size) }
+      if charset is :latin1 and u8.of(Int(char)) is some(byte) {
+        emit(byte, at, at + size)
+      } else {
+        for byte in "{char}".bytes { emit(byte, at, at + size) }
+      }
+
       at += size
     } else {
       emit(text[at], at, at + 1)

@@ -4,15 +4,28 @@ import codec { Base64Options }
 
 pub type Form = raw | base64 | base64_unpadded | base64_url | base64_url_unpadded | percent
 
-pub fn Form.of(self, value: Str) -> Text {
+pub fn Form.of(self, value: [u8]) -> List<u8> {
   claim result.is_empty() == value.is_empty()
 
   match self {
     :raw => copy value
-    :base64 => codec.base64_with(value, Base64Options { url: false, padded: true })
-    :base64_unpadded => codec.base64_with(value, Base64Options { url: false, padded: false })
-    :base64_url => codec.base64_with(value, Base64Options { url: true, padded: true })
-    :base64_url_unpadded => codec.base64_with(value, Base64Options { url: true, padded: false })
-    :percent => value.bytes.percent_encode()
+    :base64 => codec.base64_with(value, Base64Options { url: false, padded: true }).into_bytes()
+    :base64_unpadded =>
+      codec.base64_with(value, Base64Options { url: false, padded: false }).into_bytes()
+    :base64_url => codec.base64_with(value, Base64Options { url: true, padded: true }).into_bytes()
+    :base64_url_unpadded =>
+      codec.base64_with(value, Base64Options { url: true, padded: false }).into_bytes()
+    :percent => value.percent_encode().into_bytes()
+  }
+}
+
+// Whether this form of `value` counts wherever it occurs in `text`. Bytes that aren't UTF-8 can
+// still be a part of some, as the Latin-1 of © is of é. So they don't count in a text that's all
+// UTF-8, and their percent escapes are left to the search, which sees what those decode to.
+pub fn Form.counts_in(self, text: [u8], value: [u8]) -> Bool {
+  match self {
+    :raw => value.utf8() is not none or text.utf8() is none
+    :percent => value.utf8() is not none
+    :base64 | :base64_unpadded | :base64_url | :base64_url_unpadded => true
   }
 }

@@ -14,6 +14,8 @@ pub fn register_then_scrub(
 
   scrubber.register(label, value)
   for (other_label, other_value) in later {
+    invariant scrubber.has(label, value)
+
     scrubber.register(other_label, other_value) catch _ {}
   }
 

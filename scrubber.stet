@@ -19,9 +19,9 @@ sealed Hidden
 
 // A value that was registered, or else another spelling of one, which is looked for in the same
 // way.
-type Credential { label: Label, is_registered: Bool, hidden: Hidden<Text> }
+type Credential { label: Label, is_registered: Bool, hidden: Hidden<List<u8>> }
 
-fn Credential.value(self) -> Str { reveal @hidden }
+fn Credential.value(self) -> [u8] { reveal @hidden }
 
 // Of two credentials in the very same place, the one that sorts first by this gets its marker.
 fn Credential.precedence(self) -> (Int, Str) {
@@ -30,6 +30,9 @@ fn Credential.precedence(self) -> (Int, Str) {
 
 pub type Scrubber { credentials: List<Credential> }
   claim every credential in @credentials { not credential.value().is_empty() }
+  claim every credential in @credentials {
+    if credential.is_registered { credential.value().utf8() is not none }
+  }
 
   // A registered value has only one label, and so only one marker.
   claim every a in @credentials {
@@ -75,7 +78,7 @@ pub fn Scrubber.new() -> Scrubber {
 pub fn Scrubber.register(edit self, label: Str, value: Str) fails RegisterError uses nothing {
   claim succeeds
     == (is_label(label) and not value.is_empty() and every known in old @credentials {
-      if known.is_registered and known.value() == value { known.label == label }
+      if known.is_registered and known.value() == value.bytes { known.label == label }
     })
 
   // It adds this credential if it succeeds, and no other is added or lost.
@@ -87,15 +90,32 @@ pub fn Scrubber.register(edit self, label: Str, value: Str) fails RegisterError 
     }
   }
 
+  // A new value is looked for in each of its spellings, and nothing else is added or lost.
+  claim every other_label: List<u8> {
+    every other: List<u8> {
+      @looks_for(other_label, other)
+        == ((old self).looks_for(other_label, other)
+          or succeeds
+            and not (old self).has(label, value)
+            and other_label == label
+            and is_spelling(other, value))
+    }
+  }
+
   checked = Label.of(copy label) else fail :bad_label
   if value.is_empty() { fail :empty_value(checked) }
-  if @credentials.first_where(known => known.is_registered and known.value() == value)
+  if @credentials.first_where(known => known.is_registered and known.value() == value.bytes)
       is some(known) {
     if known.label != label { fail :already_registered(known.label) }
     return
   }
 
-  @credentials.push(Credential { label: checked, is_registered: true, hidden: Hidden(copy value) })
+  @credentials.push(Credential {
+    label: checked,
+    is_registered: true,
+    hidden: Hidden(copy value.bytes),
+  })
+
   for spelling in other_spellings(value) {
     @credentials.push(Credential { label: checked, is_registered: false, hidden: Hidden(spelling) })
   }
@@ -103,11 +123,22 @@ pub fn Scrubber.register(edit self, label: Str, value: Str) fails RegisterError 
   @credentials.sort_by(credential => credential.precedence())
 }
 
-// What a value counts as besides itself: the text that its percent escapes decode to.
-fn other_spellings(value: Str) -> List<Text> {
-  var spellings = List<Text>()
-  if value.bytes.percent_decode_lenient().into_text() is some(decoded) and decoded != value {
-    spellings.push(decoded)
+// What a value counts as besides itself: the text that its percent escapes decode to, and its
+// Latin-1.
+fn other_spellings(value: Str) -> List<List<u8>> {
+  claim every spelling in result { not spelling.is_empty() and is_spelling(spelling, value) }
+  claim every spelling: List<u8> {
+    if is_spelling(spelling, value) { spelling == value.bytes or result.has(spelling) }
+  }
+
+  var spellings = List<List<u8>>()
+  decoded = value.bytes.percent_decode_lenient()
+  if decoded != value.bytes and decoded.utf8() is not none { spellings.push(decoded) }
+
+  chars = value.char_list()
+  if chars.all(char => Int(char) <= 0xff) {
+    latin1 = chars.map(char => u8(Int(char)))
+    if latin1 != value.bytes { spellings.push(latin1) }
   }
 
   spellings
@@ -125,7 +156,7 @@ pub fn Scrubber.scrub(self, text: Str) -> Text fails Leak {
   claim if succeeds { @places(result).is_empty() }
   claim if @places(text).is_empty() { succeeds and result == text }
 
-  // A value is whole characters, and an occurrence of it is too.
+  // In a text, every occurrence is whole characters.
   @scrub_bytes(text).into_text() else panic("scrubbing split a character")
 }
 
@@ -195,7 +226,7 @@ fn Scrubber.find(self, bytes: [u8]) -> List<Occurrence> {
     found.append(@find_form(bytes, form))
   }
 
-  var values = List<Str>()
+  var values = List<[u8]>()
   for credential in @credentials { values.push(credential.value()) }
   found + search.find_encoded(bytes, values)
 }
@@ -208,6 +239,7 @@ fn Scrubber.find_form(self, bytes: [u8], form: Form) -> List<Occurrence> {
 
   var found = List<Occurrence>()
   for index, credential in @credentials {
+    if not form.counts_in(bytes, credential.value()) { continue }
     occurrences.add_all(edit found, bytes, form.of(credential.value()), index)
   }
 

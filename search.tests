@@ -163,12 +163,12 @@ fn plainly_hides(text: [u8], value: Str, times: Int) -> Bool {
   for encoding in [
     Encoding.percent,
     :form,
-    :json,
+    :json(:utf8),
     :base64(0),
     :base64(1),
     :base64(2),
     :base64(3),
-    :html,
+    :html(:utf8),
   ] {
     if encoding is :base64(_) and value.size < 3 { continue }
     var start = 0
@@ -204,7 +204,7 @@ test "the search agrees with a plain one, and a scrub fails just when that still
   var scrubber = Scrubber.new()
   for value in several {
     scrubber.register("key", value)
-    is_found = text.contains(value) or not find_encoded(text, [value]).is_empty()
+    is_found = text.contains(value) or not find_encoded(text, [value.bytes]).is_empty()
     expect is_found == (text.contains(value) or plainly_hides(text, value, 3))
   }
 
@@ -279,13 +279,13 @@ test "any value in Latin-1 is found, raw or encoded, whatever is beside it" (
   scrubber = scrubber_of([("key", value)])
   whole = concat([before, bytes, after])
   expect scrubber.scrub_bytes(whole) == concat([before, "__SCRUBBED_key__", after])
-  expect scrubbed(value, whole.percent_encode())
-    == "{before.percent_encode()}#{after.percent_encode()}"
+  expect scrubber.scrub(whole.percent_encode())
+    == "{before.percent_encode()}__SCRUBBED_key__{after.percent_encode()}"
 
   digits = codec.base64_url(whole)
   first = before.size * 8 / 6
   end = ((before.size + bytes.size) * 8).ceil_div(6)
-  expect scrubbed(value, digits) == "{digits[..first]}#{digits[end..]}"
+  expect scrubber.scrub(digits) == "{digits[..first]}__SCRUBBED_key__{digits[end..]}"
 }
 
 test "Latin-1 is found under any three encodings" {

@@ -20,7 +20,9 @@ fn filled_with(unit: Str) -> Text { unit.repeat(size / unit.size) }
 fn scrubber_of_ten() -> Scrubber {
   var scrubber = Scrubber.new()
   scrubber.register("token", token)
-  for number in 1..10 { scrubber.register("other_{number}", "secret-{number}") }
+  scrubber.register("password", "pässword1")
+  scrubber.register("session", "s%3Aab12.Xy%2Fz9")
+  for number in 1..8 { scrubber.register("other_{number}", "secret-{number}") }
   scrubber
 }
 
