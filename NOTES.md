@@ -7,25 +7,6 @@
   whole character, which for the value `§` would spoil every `ç`.
 - **Does a value's decoding count in Latin-1 too?** The ticket gives each spelling only to the value,
   so with `p%C3%A4ss` registered, `päss` is found and `p%E4ss` isn't. Registering `päss` finds both.
-- **Should compression inside a body be unpacked and searched?** A credential in a gzipped gRPC
-  message, a form's gzipped part, base64 of gzip, or a PDF is saved with no warning. The alternatives
-  are to unpack those, or to refuse them all, which would rule out most PDFs and images.
-- **Should more spellings count as the value?** These are saved with no warning: a value that
-  quoted-printable mail splits, and four layers of encoding. Each could be added, at a cost in time.
-- **Should a body that was unpacked, but kept its `content-encoding`, be saved if it isn't text?** A
-  PNG with a leftover or empty header is refused until the caller drops the header. The alternative
-  is to trust the body's first bytes where the header names a format that has a signature.
-- **Should a replay match more stand-ins?** It compares scrubbed requests, so it fails for `token`
-  under `api_token`, and in the other cases that README.md gives. The alternative is to put each
-  stand-in back into the recorded request, which needs the fixture to say how it was encoded.
-- **What should scrubbing return when a marker itself spells a value,** as with the value `token`
-  under the label `api_token`? It can't both use the marker and leave the value out, so it fails and
-  names the label, as the recorder does.
-- **Does "in any form" go beyond the forms that the spec lists?** It's taken to. Encoders differ in
-  what they escape, and JSON writes `/` as `\/`, so those spellings count as the value and are
-  scrubbed. README.md lists them.
-- **May a compressed download, such as a .gz or a .zip, be recorded?** It can't be searched, so it's
-  refused, even if it has no credential. That includes formats that are zips, such as .xlsx.
 
 ## Rules that must always hold
 1. No credential that I registered reaches the disk: not raw, not in base64, not percent-encoded,
