@@ -104,7 +104,6 @@ fn Search.ends_stretch(self, byte: u8, layers: Layers) -> Bool {
 fn Search.find_in_stretch(self, stretch: [u8], layers: Layers) -> List<Occurrence> {
   claim @explains(result, stretch, layers)
 
-  prove appears_at(stretch, stretch, 0) and stretch.contains(stretch)
   var found = List<Occurrence>()
   if layers.count > 0 {
     for index, value in @values {
