@@ -258,3 +258,47 @@ test "Latin-1 that's also another value's decoding has the first of their labels
   scrubber = in_either_order((latin1, "cafÃ©99"), (escaped, "caf%C3%A999"))
   expect scrubber.scrub("café99") == "__SCRUBBED_a__"
 }
+
+// These are parts and spellings of one another, so that values made of them often collide.
+const fragments: List<Text> = [
+  "é",
+  "©",
+  "Ã",
+  "ÿ",
+  "%E9",
+  "%A9",
+  "%C3",
+  "%c3",
+  "%25",
+  "&",
+  "&amp;",
+  "&#233;",
+  `\u00a9`,
+  "6TE=",
+  "1",
+  " ",
+]
+
+type Fragment = Int where 0 <= it < 16
+type Fragments = List<Fragment> where 1 <= it.size <= 3
+
+test "where spellings collide, the order of registration changes no scrub" (
+  values: [Fragments; 3],
+  pieces: List<Fragment>,
+) {
+  var labels = Map<Text, Text>()
+  for index, value in values {
+    labels[value.map(at => copy fragments[at]).join("")] = "k{index}"
+  }
+
+  text = pieces.map(at => copy fragments[at]).join("") + labels.keys().join("")
+
+  var forward = Scrubber.new(), backward = Scrubber.new()
+  for value, label in labels { forward.register(label, value) }
+  for entry in labels.entry_list().reversed() { backward.register(entry.value, entry.key) }
+
+  // A short value can well be part of a marker, and then both have to refuse.
+  scrubbed: Text? = forward.scrub(text) catch _ { none }
+  other: Text? = backward.scrub(text) catch _ { none }
+  expect scrubbed == other
+}
