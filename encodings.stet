@@ -46,6 +46,8 @@ const base64_digits = List.filled_by(256, byte => base64_digit(u8(byte)))
 // Returns the end of the piece of `text` that begins at `start`, and has to be decoded by itself.
 // For base64 that's one run and what follows it, up to the next. The others take a text whole.
 pub fn Encoding.end_of_piece(self, text: [u8], start: Int) -> Int {
+  require 0 <= start <= text.size
+
   if self is not :base64(_) { return text.size }
   end = end_of_base64(text, start)
   end + text[end..].find_in_or_end(base64_alphabets)
