@@ -1,6 +1,6 @@
 import codec
 import json
-import ./scrubber { Leak, Scrubber, scrubber_of, unchecked_scrub }
+import ./scrubber { Leak, Scrubber, marker, scrubber_of, unchecked_scrub }
 
 fn scrubbed(value: Str, text: Str) -> Text {
   scrubber_of([("key", value)]).scrub(text).replace("__SCRUBBED_key__", "#")
@@ -276,16 +276,35 @@ test "any value in Latin-1 is found, raw or encoded, whatever is beside it" (
   after: List<u8>,
 ) {
   (bytes, value) = latin1_value(start, ending)
-  scrubber = scrubber_of([("key", value)])
   whole = concat([before, bytes, after])
-  expect scrubber.scrub_bytes(whole) == concat([before, "__SCRUBBED_key__", after])
-  expect scrubber.scrub(whole.percent_encode())
-    == "{before.percent_encode()}__SCRUBBED_key__{after.percent_encode()}"
-
   digits = codec.base64_url(whole)
   first = before.size * 8 / 6
   end = ((before.size + bytes.size) * 8).ceil_div(6)
-  expect scrubber.scrub(digits) == "{digits[..first]}__SCRUBBED_key__{digits[end..]}"
+  (text, left, right) = each(
+    (copy whole, copy before, copy after),
+    (
+      concat([whole.percent_encode()]),
+      concat([before.percent_encode()]),
+      concat([after.percent_encode()]),
+    ),
+    (concat([digits]), concat([digits[..first]]), concat([digits[end..]])),
+  )
+
+  // The label is computed, since a marker in this file could be drawn.
+  label = codec.hex([0xab, 0xcd])
+  result = scrubber_of([(label, value)]).scrub_bytes(text)
+  (kept_left, rest) = result.cut_bytes(marker(label))
+  kept_right = rest else panic("it wasn't found")
+
+  // An escape that runs across an end of the value can spell it too, and is then replaced with it.
+  openers = ascii_set(`\%&`)
+  expect kept_left == left or before.find_in(openers) is not none and left.starts_with(kept_left)
+  expect kept_right == right or ending.find_in(openers) is not none and right.ends_with(kept_right)
+}
+
+test "a value that's also spelled with the byte beside it is replaced with that byte" {
+  bytes = concat(["p", [0xe4], `ss\\,`])
+  expect scrubber_of([("key", `päss\`)]).scrub_bytes(bytes) == "__SCRUBBED_key__,".bytes
 }
 
 test "Latin-1 is found under any three encodings" {
