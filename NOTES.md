@@ -1,31 +1,44 @@
 # Notes
 ## Open questions
-- **Do a value's Latin-1 bytes count inside valid UTF-8?** With `©2024pw` registered, the text
-  `é2024pw` has those bytes, since `é` ends with the byte of `©`. It's taken to have no credential,
-  and is left alone. The price is that Latin-1 is missed if the whole text or decoding happens to be
-  valid UTF-8, as `geheimß«` is with no other accents near it. The alternative is to replace the
-  whole character, which for the value `§` would spoil every `ç`.
-- **Does a value's decoding count in Latin-1 too?** The ticket gives each spelling only to the value,
-  so with `p%C3%A4ss` registered, `päss` is found and `p%E4ss` isn't. Registering `päss` finds both.
+- **Is a lone word in `authorization` a scheme or a value?** `Bearer` with nothing after it can't be
+  told from a bare token, so it's taken for the value, and gets a marker.
+- **Is a JSON string that's never closed a string?** In a body that's cut off, as in `{"token":"abc`,
+  it's taken for "anything else" and left alone, so the start of a token can be saved. The
+  alternative is to replace the rest of the body.
 
 ## Rules that must always hold
 1. No credential that I registered reaches the disk: not raw, not in base64, not percent-encoded,
    not escaped for HTML or XML, not decoded from its own percent escapes, and not in Latin-1.
-2. If one would survive, nothing is written, and I'm told which label and which file.
-3. A text with no credential in it comes back byte for byte, references and all.
-4. Scrubbing a scrubbed text changes nothing.
-5. A marker depends only on its label, so a credential has the same marker in every fixture,
-   whatever the order in which I registered.
-6. Recording writes only inside the fixture folder.
-7. The package never prints a credential, even in an error, unless I put it in a label.
+2. A value at a named place never reaches the disk or an error from there. If it's text of 8 bytes
+   or more, it's nowhere else in that fixture either, in any form that's searched for.
+3. If one would survive, nothing is written, and I'm told which label and which file.
+4. A text with no credential in it comes back byte for byte, references and all. So does an exchange
+   with no credential and nothing at a named place.
+5. Scrubbing a scrubbed text changes nothing. Saving a fixture's exchanges again, with the same
+   places and values, gives the same file.
+6. A marker depends only on its label, so a credential that I registered has the same marker in
+   every fixture. The file doesn't depend on the order in which I named places and registered values.
+7. Recording writes only inside the fixture folder.
+8. The package never prints a credential, even in an error, unless I put it in a label.
 
 ## Other rules
-- Where credentials overlap, every byte of each is replaced. One that's wholly inside others gets no
-  marker of its own.
-- Where one credential is exactly a form of another, its own label's marker is used.
+- Where credentials or values at places overlap, every byte of each is replaced. One that's wholly
+  inside others gets no marker of its own.
+- If that leaves a place with more than one marker in it, or makes a new place, all that's there gets
+  the place's marker. Otherwise saving again would change the file.
+- Where one credential is exactly a form of another, its own label's marker is used. That goes for
+  what's written at a place too, before it's decoded.
+- A value is "just a marker" if it's one marker, of any label, even one that this scrubber lacks.
+- A value "isn't text" if it doesn't decode to UTF-8, as with `%FF` or half a surrogate pair.
+- A scheme is a first word that's an HTTP token. So `key=a, sig=b` has none, and is all value.
+- A JSON number may have leading zeros, as a one-time code does.
+- In a fragment such as `#/callback?code=1`, the parameters begin after the `?`.
 - A marker in a text replaces whole characters, even if Latin-1 was found in only a part of one.
-- If scrubbing changes a body's size, its `content-length` header is changed to match.
+- If scrubbing changes a body's size, its `content-length` header is changed to match, unless that
+  header is itself a named place.
 - A `content-encoding` or `transfer-encoding` of `identity` doesn't make a body count as compressed.
 - Saving replaces the whole fixture, and creates the fixture folder if it's missing.
 - In a replay, recorded requests that differ only in having a stand-in or its marker count as the
   same request, and are answered in the order that they were recorded.
+- In a replay, each request's own `content-type` says whether its body has parameters.
+- A replay's error also hides the request's values of 8 bytes or more wherever else it quotes them.
