@@ -153,8 +153,8 @@ pub fn Scrubber.scrub(self, text: Str) -> Text fails Leak {
   claim if fails Leak { label } { @survives(label, text) }
 
   // These two make a second scrub change nothing.
-  claim if succeeds { @places(result).is_empty() }
-  claim if @places(text).is_empty() { succeeds and result == text }
+  claim if succeeds { @targets(result).is_empty() }
+  claim if @targets(text).is_empty() { succeeds and result == text }
 
   // In a text, every occurrence is whole characters.
   @scrub_bytes(text).into_text() else panic("scrubbing split a character")
@@ -168,20 +168,20 @@ pub fn Scrubber.scrub_bytes(self, bytes: [u8]) -> List<u8> fails Leak {
   claim if fails Leak { label } { @survives(label, bytes) }
 
   // These two make a second scrub change nothing.
-  claim if succeeds { @places(result).is_empty() }
-  claim if @places(bytes).is_empty() { succeeds and result == bytes }
+  claim if succeeds { @targets(result).is_empty() }
+  claim if @targets(bytes).is_empty() { succeeds and result == bytes }
 
-  places = @places(bytes)
-  if places.is_empty() { return copy bytes }
+  targets = @targets(bytes)
+  if targets.is_empty() { return copy bytes }
 
-  scrubbed = @replace(bytes, places)
+  scrubbed = @replace(bytes, targets)
   @check(scrubbed)
   scrubbed
 }
 
 // Fails if `bytes` has a credential in it.
 pub fn Scrubber.check(self, bytes: [u8]) fails Leak {
-  claim if succeeds { @is_clean(bytes) and @places(bytes).is_empty() }
+  claim if succeeds { @is_clean(bytes) and @targets(bytes).is_empty() }
   claim if fails Leak { label } { @label_is_in(label, bytes) }
 
   if @find(bytes).first() is some(first) {
@@ -189,8 +189,8 @@ pub fn Scrubber.check(self, bytes: [u8]) fails Leak {
   }
 }
 
-// Returns the places in `bytes` that get a marker, in order.
-fn Scrubber.places(self, bytes: [u8]) -> List<Occurrence> {
+// Returns the parts of `bytes` that get a marker, in order.
+fn Scrubber.targets(self, bytes: [u8]) -> List<Occurrence> {
   claim if result.is_empty() { @is_clean(bytes) }
   claim @are_in(result, bytes)
   claim every i in 1..result.size { result[i - 1].end < result[i].end }
@@ -246,12 +246,12 @@ fn Scrubber.find_form(self, bytes: [u8], form: Form) -> List<Occurrence> {
   found
 }
 
-fn Scrubber.replace(self, bytes: [u8], places: [Occurrence]) -> List<u8> {
-  claim result == @marked(bytes, places)
+fn Scrubber.replace(self, bytes: [u8], targets: [Occurrence]) -> List<u8> {
+  claim result == @marked(bytes, targets)
 
   var scrubbed = List<u8>(), done = 0
-  for at, occurrence in places {
-    invariant scrubbed == @marked_through(bytes, places[..at]) and done == end_of(places[..at])
+  for at, occurrence in targets {
+    invariant scrubbed == @marked_through(bytes, targets[..at]) and done == end_of(targets[..at])
 
     if occurrence.start > done { scrubbed.extend(bytes[done..occurrence.start]) }
     scrubbed.extend(marker(@credentials[occurrence.credential].label))

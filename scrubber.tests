@@ -8,7 +8,7 @@ pub fn scrubber_of(credentials: [(Str, Str)]) -> Scrubber {
 
 // What a scrub makes of a text, before it checks that.
 pub fn unchecked_scrub(scrubber: Scrubber, text: Str) -> List<u8> {
-  scrubber.replace(text, scrubber.places(text))
+  scrubber.replace(text, scrubber.targets(text))
 }
 
 test "every occurrence is replaced by a marker that names the label" {

@@ -79,24 +79,24 @@ pub spec fn Scrubber.survives(self, label: [u8], bytes: [u8]) -> Bool {
   @label_is_in(label, @with_markers(bytes))
 }
 
-pub spec fn Scrubber.with_markers(self, bytes: [u8]) -> [u8] { @marked(bytes, @places(bytes)) }
+pub spec fn Scrubber.with_markers(self, bytes: [u8]) -> [u8] { @marked(bytes, @targets(bytes)) }
 
-// `bytes` with a marker in each of these places. Of a credential, it only looks at the label.
-spec fn Scrubber.marked(self, bytes: [u8], places: [Occurrence]) -> [u8] {
-  @marked_through(bytes, places) + between(bytes, end_of(places), bytes.size)
+// `bytes` with a marker for each of these targets. Of a credential, it only looks at the label.
+spec fn Scrubber.marked(self, bytes: [u8], targets: [Occurrence]) -> [u8] {
+  @marked_through(bytes, targets) + between(bytes, end_of(targets), bytes.size)
 }
 
-// The same, up to the end of the last place.
-spec fn Scrubber.marked_through(self, bytes: [u8], places: [Occurrence]) -> [u8] {
-  last = places.last() else return []
-  earlier = places[..places.size - 1]
+// The same, up to the end of the last target.
+spec fn Scrubber.marked_through(self, bytes: [u8], targets: [Occurrence]) -> [u8] {
+  last = targets.last() else return []
+  earlier = targets[..targets.size - 1]
   credential = @credentials.get(last.credential) else return []
   @marked_through(bytes, earlier)
     + between(bytes, end_of(earlier), last.start)
     + ("__SCRUBBED_" + credential.label + "__").bytes
 }
 
-spec fn end_of(places: [Occurrence]) -> Int { places.last()?.end else 0 }
+spec fn end_of(targets: [Occurrence]) -> Int { targets.last()?.end else 0 }
 
 spec fn between(bytes: [u8], start: Int, end: Int) -> [u8] {
   if 0 <= start <= end <= bytes.size { bytes[start..end] } else { [] }
