@@ -9,6 +9,7 @@ import system { FsError }
 import ./compression
 import ./exchanges { Exchange }
 import ./fixture_file
+import ./places
 import ./scrubber as scrubbing
 
 // The recorder's checks can't be bypassed.
@@ -17,6 +18,8 @@ claim never uses FixtureFolder.save except [Recorder.save]
 pub type Scrubber = scrubbing.Scrubber
 pub type Label = scrubbing.Label
 pub type RegisterError = scrubbing.RegisterError
+pub type Place = places.Place
+pub type PlaceError = scrubbing.PlaceError
 pub type Leak = scrubbing.Leak
 pub type Request = exchanges.Request
 pub type Reply = exchanges.Reply

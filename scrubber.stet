@@ -1,10 +1,11 @@
 // Holds the registered credentials, and replaces them with markers.
 
-part scrubber_terms
+part scrubber_places, scrubber_terms
 
 import codec { Base64Options }
 import ./forms { Form }
 import ./occurrences { Occurrence }
+import ./places { NamedPlace, Place }
 import ./search
 
 // No URL, header, cookie or JSON string has to escape these, so a marker is the same in all of
@@ -28,7 +29,7 @@ fn Credential.precedence(self) -> (Int, Str) {
   if @is_registered { (0, "") } else { (1, @label) }
 }
 
-pub type Scrubber { credentials: List<Credential> }
+pub type Scrubber { credentials: List<Credential>, places: List<NamedPlace> }
   claim every credential in @credentials { not credential.value().is_empty() }
   claim every credential in @credentials {
     if credential.is_registered { credential.value().utf8() is not none }
@@ -68,9 +69,9 @@ pub fn marker(label: Str) -> Text {
 }
 
 pub fn Scrubber.new() -> Scrubber {
-  claim result.credentials.is_empty()
+  claim result.credentials.is_empty() and result.places.is_empty()
 
-  Scrubber { credentials: [] }
+  Scrubber { credentials: [], places: [] }
 }
 
 // Registers a credential. A label can have several values, as a session cookie that's renewed does,
