@@ -1,5 +1,6 @@
 // A request and its reply, and how they're scrubbed.
 
+import ./places { Site }
 import ./scrubber { Leak, Scrubber }
 
 // Names and values, in order. A name may repeat, as set-cookie does.
@@ -49,6 +50,15 @@ spec fn leaks(label: [u8], headers: Headers, body: [u8], scrubber: Scrubber) -> 
       or name.equals_no_case_ascii("content-length")
         and scrubber.label_is_in(label, signed_decimal(scrubber.with_markers(body).size))
   }
+}
+
+// Returns the values at its named places that have yet to be replaced.
+pub fn Exchange.exposed(self, scrubber: Scrubber) -> List<Site> {
+  exposed_in(@request.headers, scrubber) + exposed_in(@reply.headers, scrubber)
+}
+
+fn exposed_in(headers: Headers, scrubber: Scrubber) -> List<Site> {
+  headers.flat_map(((name, value)) => scrubber.exposed(:header(name), value))
 }
 
 // Each part is scrubbed before it's put in a file's format, where a marker could break that format.

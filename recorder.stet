@@ -77,20 +77,27 @@ pub fn Recorder.save(self, file: Str, scrubber: Scrubber) fails FixtureError
   claim if fails FixtureError(error) and scrubber.is_absent_from(file) { error.file == file }
   claim if fails FixtureError(error) { error.is_printable(scrubber) }
 
-  name = FileName.of(copy file) else fail fixture_error(file, :bad_name, scrubber)
+  // This comes first, since an error mustn't quote a value that was found either.
+  extended = @extend(scrubber)
+  name = FileName.of(copy file) else fail fixture_error(file, :bad_name, extended)
   if @unscrubbed().any(compression.is_compressed) {
-    fail fixture_error(file, :compressed_body, scrubber)
+    fail fixture_error(file, :compressed_body, extended)
   }
 
-  contents = @scrubbed_contents(name, scrubber) catch leak {
-    fail fixture_error(file, :leak(leak.label), scrubber)
+  contents = @scrubbed_contents(name, extended) catch leak {
+    fail fixture_error(file, :leak(leak.label), extended)
   }
 
   match FixtureFolder.save(name, contents) {
     :saved => {}
-    :failed(cause) => fail fixture_error(file, :folder(cause), scrubber)
-    :timed_out | :canceled | :malformed => fail fixture_error(file, :no_answer, scrubber)
+    :failed(cause) => fail fixture_error(file, :folder(cause), extended)
+    :timed_out | :canceled | :malformed => fail fixture_error(file, :no_answer, extended)
   }
+}
+
+// Returns `scrubber` with the values at this fixture's named places registered.
+fn Recorder.extend(self, scrubber: Scrubber) -> Scrubber {
+  scrubber.with_values(@unscrubbed().flat_map(exchange => exchange.exposed(scrubber)))
 }
 
 fn Recorder.scrubbed_contents(self, name: FileName, scrubber: Scrubber) -> Text fails Leak {

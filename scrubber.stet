@@ -5,7 +5,7 @@ part scrubber_places, scrubber_terms
 import codec { Base64Options }
 import ./forms { Form }
 import ./occurrences { Occurrence }
-import ./places { NamedPlace, Place }
+import ./places { NamedPlace, Part, Place, Site }
 import ./search
 
 // No URL, header, cookie or JSON string has to escape these, so a marker is the same in all of
@@ -23,6 +23,10 @@ sealed Hidden
 type Credential { label: Label, is_registered: Bool, hidden: Hidden<List<u8>> }
 
 fn Credential.value(self) -> [u8] { reveal @hidden }
+
+fn Credential.copied(self) -> Credential {
+  Credential { label: @label, is_registered: @is_registered, hidden: Hidden(copy @value()) }
+}
 
 // Of two credentials in the very same place, the one that sorts first by this gets its marker.
 fn Credential.precedence(self) -> (Int, Str) {

@@ -6,6 +6,12 @@ pub fn scrubber_of(credentials: [(Str, Str)]) -> Scrubber {
   scrubber
 }
 
+pub fn with_places(places: [(Str, Place)], credentials: [(Str, Str)] = []) -> Scrubber {
+  var scrubber = scrubber_of(credentials)
+  for (label, place) in places { scrubber.name_place(label, place) }
+  scrubber
+}
+
 // What a scrub makes of a text, before it checks that.
 pub fn unchecked_scrub(scrubber: Scrubber, text: Str) -> List<u8> {
   scrubber.replace(text, scrubber.targets(text))

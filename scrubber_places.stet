@@ -2,6 +2,9 @@
 
 part of scrubber
 
+// A shorter value would spoil ordinary words, if it were looked for outside its place.
+const min_size_to_seek = 8
+
 pub type PlaceError = bad_label | empty_name(Label) | already_named(Label)
 
 pub PlaceError is Shown {
@@ -26,4 +29,33 @@ pub fn Scrubber.name_place(edit self, label: Str, take place: Place) fails Place
 
   @places.push(NamedPlace { label: checked, place })
   @places.sort_by(named => named.label[..])
+}
+
+// Returns the values at the named places of `bytes`, apart from those that are just a marker.
+internal fn Scrubber.exposed(self, part: Part, bytes: [u8]) -> List<Site> {
+  @places.flat_map(named => named.sites(part, bytes)).filter(site => not holds_marker(site))
+}
+
+// Markers that run together, or have a value between them, would also read as one long label.
+fn holds_marker(site: Site) -> Bool {
+  text = site.text else return false
+  label = text.strip_prefix("__SCRUBBED_")?.strip_suffix("__") else return false
+  label == site.label or Label.of(copy label) is not none and not label.contains("__SCRUBBED_")
+}
+
+// Returns a scrubber for one fixture, in which the values that were found there are registered too.
+internal fn Scrubber.with_values(self, sites: [Site]) -> Scrubber {
+  var extended = Scrubber {
+    credentials: @credentials.map(known => known.copied()),
+    places: @places,
+  }
+
+  for site in sites.sorted_by(site => site.label[..]) {
+    if site.text is some(value) and value.size >= min_size_to_seek {
+      // This fails only if the value has a label already, the caller's own or an earlier one.
+      extended.register(site.label, value) catch _ {}
+    }
+  }
+
+  extended
 }

@@ -1,0 +1,96 @@
+// Saving with named places, from what's captured to what a reader gets back.
+
+import ./scrubber { forms_of, with_places }
+
+with FixtureFolder = FakeFolder {}
+
+fn save(exchanges: [Exchange], scrubber: Scrubber, file: Str = "a.json") {
+  var recorder = Recorder.new()
+  for exchange in exchanges { recorder.capture(exchange.request, exchange.reply) }
+  recorder.save(file, scrubber)
+}
+
+fn saved(exchanges: [Exchange], scrubber: Scrubber) -> List<Exchange> {
+  save(exchanges, scrubber)
+  fixture_file.decode(FixtureFolder.files["a.json"])
+}
+
+fn sent(url: Str, headers: Headers = [], body: [u8] = []) -> Exchange {
+  Exchange { request: Request { url, headers, body }, reply: Reply {} }
+}
+
+fn received(headers: Headers, body: [u8] = []) -> Exchange {
+  Exchange { request: Request { url: "/" }, reply: Reply { headers, body } }
+}
+
+test "a value at a place is replaced in earlier exchanges too, and in no other fixture" {
+  scrubber = with_places([("key", :header("X-Api-Key"))])
+  first = received([], "Basic YW5uOms5UXo3THc0eA==")
+  expect saved([first, sent("/", [("x-api-key", "k9Qz7Lw4x")])], scrubber)
+    == [received([], "Basic YW5uO__SCRUBBED_key__"), sent("/", [("x-api-key", marker("key"))])]
+  expect saved([first], scrubber) == [first]
+}
+
+test "a value at a place is replaced in each form and spelling" {
+  form = each(forms_of("s%3Aé?~>z9") + ["s:é?~>z9", "s%253A%E9%3F~%3Ez9", "s:&#233;?~&gt;z9"])
+  exchanges = [received([], "<{form}>"), sent("/", [("cookie", "sid=s%3Aé?~>z9")])]
+  expect saved(exchanges, with_places([("session", :cookie("sid"))]))
+    == [received([], "<__SCRUBBED_session__>"), sent("/", [("cookie", "sid=__SCRUBBED_session__")])]
+}
+
+test "a value is sought elsewhere only if it has 8 bytes" {
+  (value, expected) = each(("1234567", "1234567"), ("12345678", marker("a")), ("éééé", marker("a")))
+  [exchange] = saved([received([("x-key", value)], value)], with_places([("a", :header("x-key"))]))
+    else panic("it should have one exchange")
+  expect exchange.reply.body == expected.bytes
+}
+
+test "an empty value or a marker stays as it is, and so does a place that never occurs" {
+  value = each("", " ", marker("key"), marker("an.other-1"))
+  exchange = received([("x-key", value), ("set-cookie", "sid={value}")], value)
+  scrubber =
+    with_places([("key", :header("x-key")), ("key", :cookie("sid")), ("b", :cookie("never"))])
+  expect saved([exchange], scrubber) == [exchange]
+}
+
+test "a value that only looks like a marker is replaced" {
+  value = each(
+    "__SCRUBBED_a__tok-123",
+    "__SCRUBBED_tok 123__",
+    "__SCRUBBED_a__tok-123__SCRUBBED_b__",
+    "__SCRUBBED___",
+  )
+
+  expect saved([received([("x-key", value)])], with_places([("key", :header("x-key"))]))
+    == [received([("x-key", marker("key"))])]
+}
+
+test "a found value in the file's name is refused, and isn't quoted" {
+  scrubber = with_places([("session", :cookie("sid"))])
+  exchange = received([("set-cookie", "sid=abcDEF123456")])
+  expect save([exchange], scrubber, "abcDEF123456.json") fails FixtureError(error)
+    and "{error}"
+      == "fixture __SCRUBBED_session__.json: the value of session would survive scrubbing"
+
+  expect save([exchange], scrubber, "../abcDEF123456") fails FixtureError {
+    file: "../__SCRUBBED_session__",
+    problem: :bad_name,
+  }
+
+  expect save([exchange, received([], [0x1f, 0x8b])], scrubber, "abcDEF123456") fails FixtureError {
+    file: "__SCRUBBED_session__",
+    problem: :compressed_body,
+  }
+
+  expect FixtureFolder.save never called
+}
+
+test "a found value that a marker or the file's format spells is refused" {
+  exchange = received([("set-cookie", "sid={each("SCRUBBED", "exchanges")}")])
+  expect save([exchange], with_places([("session", :cookie("sid"))])) fails FixtureError {
+    file: "a.json",
+    problem: :leak("session"),
+  }
+
+  expect FixtureFolder.save never called
+}
