@@ -40,9 +40,8 @@ test "a value at a place is replaced in each form and spelling" {
 
 test "a value is sought elsewhere only if it has 8 bytes" {
   (value, expected) = each(("1234567", "1234567"), ("12345678", marker("a")), ("éééé", marker("a")))
-  [exchange] = saved([received([("x-key", value)], value)], with_places([("a", :header("x-key"))]))
-    else panic("it should have one exchange")
-  expect exchange.reply.body == expected.bytes
+  expect saved([received([("x-key", value)], value)], with_places([("a", :header("x-key"))]))
+    == [received([("x-key", marker("a"))], expected)]
 }
 
 test "an empty value or a marker stays as it is, and so does a place that never occurs" {
@@ -93,4 +92,71 @@ test "a found value that a marker or the file's format spells is refused" {
   }
 
   expect FixtureFolder.save never called
+}
+
+fn setting(cookies: [Str]) -> Headers { cookies.map(cookie => ("set-cookie", cookie)) }
+
+test "a short value gets its marker where it stands, and what's around a value stays" {
+  cookies = [
+    "sid=deleted; Max-Age=0",
+    `sid="abcDEF123456"`,
+    "sid=; Path=/",
+    "theme=dark; sid=notAcookie99",
+  ]
+  expected = [
+    "sid=__SCRUBBED_session__; Max-Age=0",
+    `sid="__SCRUBBED_session__"`,
+    cookies[2],
+    cookies[3],
+  ]
+  expect saved([received(setting(cookies), "1 item deleted")], with_places([
+    ("session", :cookie("sid")),
+  ])) == [received(setting(expected), "1 item deleted")]
+}
+
+test "a registered value keeps its label, a short one takes its place's, and a long one the first" {
+  (value, at_b, at_upper_c) = each(
+    ("pin1", "z", "z"),
+    ("tok-12345678", "z", "z"),
+    ("pin2", "b", "C"),
+    ("tok-87654321", "C", "C"),
+    // The whole value goes, and not just the part that's registered.
+    ("x-pin1", "b", "C"),
+    ("x-tok-12345678", "C", "C"),
+  )
+
+  scrubber =
+    with_places([("b", :cookie("b")), ("C", :cookie("c"))], [("z", "pin1"), ("z", "tok-12345678")])
+
+  expect saved([sent("/", [("cookie", "b={value}; c={value}")])], scrubber)
+    == [sent("/", [("cookie", "b={marker(at_b)}; c={marker(at_upper_c)}")])]
+}
+
+test "a place is still seen where its name is scrubbed, and a credential around it goes whole" {
+  scrubber = with_places([("a", :cookie("sid"))], [("z", each("sid", "cookie"))])
+  expect not saved([sent("/", [("cookie", "sid=q7")])], scrubber)[0].request.headers[0].1
+    .contains("q7")
+
+  around = with_places([("a", :header("authorization"))], [("z", "ann q7")])
+  expect saved([sent("/", [("authorization", "ann q7")])], around)
+    == [sent("/", [("authorization", marker("z"))])]
+}
+
+test "a place inside another gets no marker of its own, and its value is still sought" {
+  scrubber = with_places([("all", :header("cookie")), ("session", :cookie("sid"))])
+  expect saved([sent("/abcDEF123456", [("cookie", "a=1; sid=abcDEF123456")])], scrubber)
+    == [sent("/__SCRUBBED_session__", [("cookie", marker("all"))])]
+}
+
+test "a content-length that's a named place gets its marker" {
+  scrubber = with_places([("size", :header("content-length"))], [("z", "tok-123")])
+  expect saved([received([("content-length", "7")], "tok-123")], scrubber)
+    == [received([("content-length", marker("size"))], marker("z"))]
+}
+
+test "scrubbing or checking a bare text ignores the places" {
+  scrubber = with_places([("session", :cookie("sid"))])
+  save([received([("set-cookie", "sid=abcDEF123456")])], scrubber)
+  expect scrubber.scrub("set-cookie: sid=abcDEF123456") == "set-cookie: sid=abcDEF123456"
+  expect scrubber.check("sid=abcDEF123456") succeeds
 }

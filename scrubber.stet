@@ -154,34 +154,49 @@ fn other_spellings(value: Str) -> List<List<u8>> {
 pub fn Scrubber.scrub(self, text: Str) -> Text fails Leak {
   claim if succeeds { @is_clean(result) }
   claim if @is_absent_from(text) { succeeds and result == text }
-  claim if succeeds { result == @with_markers(text) }
-  claim if fails Leak { label } { @survives(label, text) }
+  claim if succeeds { result == @with_markers(text, []) }
+  claim if fails Leak { label } { @survives(label, text, []) }
 
   // These two make a second scrub change nothing.
   claim if succeeds { @targets(result).is_empty() }
   claim if @targets(text).is_empty() { succeeds and result == text }
 
-  // In a text, every occurrence is whole characters.
-  @scrub_bytes(text).into_text() else panic("scrubbing split a character")
+  @scrub_text_at(text, [])
 }
 
 // Like `scrub`, for data that needn't be text.
 pub fn Scrubber.scrub_bytes(self, bytes: [u8]) -> List<u8> fails Leak {
   claim if succeeds { @is_clean(result) }
   claim if @is_absent_from(bytes) { succeeds and result == bytes }
-  claim if succeeds { result == @with_markers(bytes) }
-  claim if fails Leak { label } { @survives(label, bytes) }
+  claim if succeeds { result == @with_markers(bytes, []) }
+  claim if fails Leak { label } { @survives(label, bytes, []) }
 
   // These two make a second scrub change nothing.
   claim if succeeds { @targets(result).is_empty() }
   claim if @targets(bytes).is_empty() { succeeds and result == bytes }
 
-  targets = @targets(bytes)
+  @scrub_at(bytes, [])
+}
+
+// Like `scrub_bytes`, and also puts each site's marker where it stands.
+internal fn Scrubber.scrub_at(self, bytes: [u8], sites: [Site]) -> List<u8> fails Leak {
+  claim if succeeds { @is_clean(result) and @targets(result).is_empty() }
+  claim if @is_absent_from(bytes) and sites.is_empty() { succeeds and result == bytes }
+  claim if @targets(bytes, sites).is_empty() { succeeds and result == bytes }
+  claim if succeeds { result == @with_markers(bytes, sites) }
+  claim if fails Leak { label } { @survives(label, bytes, sites) }
+
+  targets = @targets(bytes, sites)
   if targets.is_empty() { return copy bytes }
 
-  scrubbed = @replace(bytes, targets)
+  scrubbed = @replace(bytes, targets, sites)
   @check(scrubbed)
   scrubbed
+}
+
+internal fn Scrubber.scrub_text_at(self, text: Str, sites: [Site]) -> Text fails Leak {
+  // In a text, every occurrence and every site is whole characters.
+  @scrub_at(text, sites).into_text() else panic("scrubbing split a character")
 }
 
 // Fails if `bytes` has a credential in it.
@@ -194,16 +209,27 @@ pub fn Scrubber.check(self, bytes: [u8]) fails Leak {
   }
 }
 
-// Returns the parts of `bytes` that get a marker, in order.
-fn Scrubber.targets(self, bytes: [u8]) -> List<Occurrence> {
+// Returns the parts of `bytes` that get a marker, in order. Sites are numbered after the
+// credentials.
+fn Scrubber.targets(self, bytes: [u8], sites: [Site] = []) -> List<Occurrence> {
   claim if result.is_empty() { @is_clean(bytes) }
-  claim @are_in(result, bytes)
+  claim if sites.is_empty() { @are_in(result, bytes) }
   claim every i in 1..result.size { result[i - 1].end < result[i].end }
 
   // No piece of a credential is left beside a marker, even where two overlap.
   claim every form in Form.all { @covers_form(result, bytes, form) }
 
-  found = @find(bytes)
+  // A site comes first, so it keeps its own marker where the search finds the very same bytes.
+  var found = List<Occurrence>()
+  for index, site in sites {
+    found.push(Occurrence {
+      start: site.start,
+      end: site.end,
+      credential: @credentials.size + index,
+    })
+  }
+
+  found.append(@find(bytes))
 
   // A listed form that's there has a first byte, which the cover has to keep.
   prove every one in found {
@@ -251,15 +277,20 @@ fn Scrubber.find_form(self, bytes: [u8], form: Form) -> List<Occurrence> {
   found
 }
 
-fn Scrubber.replace(self, bytes: [u8], targets: [Occurrence]) -> List<u8> {
-  claim result == @marked(bytes, targets)
+fn Scrubber.replace(self, bytes: [u8], targets: [Occurrence], sites: [Site] = []) -> List<u8> {
+  claim result == @marked(bytes, targets, sites)
 
   var scrubbed = List<u8>(), done = 0
   for at, occurrence in targets {
-    invariant scrubbed == @marked_through(bytes, targets[..at]) and done == end_of(targets[..at])
+    invariant scrubbed == @marked_through(bytes, targets[..at], sites)
+      and done == end_of(targets[..at])
 
     if occurrence.start > done { scrubbed.extend(bytes[done..occurrence.start]) }
-    scrubbed.extend(marker(@credentials[occurrence.credential].label))
+    scrubbed.extend(match @credentials.get(occurrence.credential) {
+      some(credential) => marker(credential.label)
+      none => marker(sites[occurrence.credential - @credentials.size].label)
+    })
+
     done = occurrence.end
   }
 

@@ -36,6 +36,25 @@ internal fn Scrubber.exposed(self, part: Part, bytes: [u8]) -> List<Site> {
   @places.flat_map(named => named.sites(part, bytes)).filter(site => not holds_marker(site))
 }
 
+// The same, each under the label whose marker it gets. A registered value keeps its own, whether
+// that's the value as it's written there or as it decodes.
+internal fn Scrubber.to_mark(self, part: Part, bytes: [u8]) -> List<Site> {
+  var sites = @exposed(part, bytes)
+  for edit site in sites {
+    if @label_of(bytes[site.start..site.end]) is some(label) {
+      site.label = label
+    } else if site.text is some(value) and @label_of(value) is some(label) {
+      site.label = label
+    }
+  }
+
+  sites
+}
+
+fn Scrubber.label_of(self, value: [u8]) -> Label? {
+  @credentials.first_where(known => known.is_registered and known.value() == value)?.label
+}
+
 // Markers that run together, or have a value between them, would also read as one long label.
 fn holds_marker(site: Site) -> Bool {
   text = site.text else return false
