@@ -1,6 +1,6 @@
 // A request and its reply, and how they're scrubbed.
 
-import ./places { Site }
+import ./places { Part, Site }
 import ./scrubber { Leak, Scrubber }
 
 // Names and values, in order. A name may repeat, as set-cookie does.
@@ -54,11 +54,16 @@ spec fn leaks(label: [u8], headers: Headers, body: [u8], scrubber: Scrubber) -> 
 
 // Returns the values at its named places that have yet to be replaced.
 pub fn Exchange.exposed(self, scrubber: Scrubber) -> List<Site> {
-  exposed_in(@request.headers, scrubber) + exposed_in(@reply.headers, scrubber)
+  @request.exposed(scrubber) + exposed_in(@reply.headers, @reply.body, scrubber)
 }
 
-fn exposed_in(headers: Headers, scrubber: Scrubber) -> List<Site> {
+fn Request.exposed(self, scrubber: Scrubber) -> List<Site> {
+  scrubber.exposed(:url, @url) + exposed_in(@headers, @body, scrubber)
+}
+
+fn exposed_in(headers: Headers, body: [u8], scrubber: Scrubber) -> List<Site> {
   headers.flat_map(((name, value)) => scrubber.exposed(:header(name), value))
+    + scrubber.exposed(Part.of_body(headers), body)
 }
 
 // Each part is scrubbed before it's put in a file's format, where a marker could break that format.
@@ -76,7 +81,7 @@ fn scrub_request(request: Request, scrubber: Scrubber) -> Request fails Leak {
   (headers, body) = scrub_content(request.headers, request.body, scrubber)
   Request {
     method: scrubber.scrub(request.method),
-    url: scrubber.scrub(request.url),
+    url: scrubber.scrub_text_at(request.url, scrubber.to_mark(:url, request.url)),
     headers,
     body,
   }
@@ -94,7 +99,7 @@ fn scrub_content(headers: Headers, body: [u8], scrubber: Scrubber) -> (Headers, 
 
   claim if fails Leak { label } { leaks(label, headers, body, scrubber) }
 
-  scrubbed_body = scrubber.scrub_bytes(body)
+  scrubbed_body = scrubber.scrub_at(body, scrubber.to_mark(Part.of_body(headers), body))
   var scrubbed_headers = Headers()
   for at, (name, value) in headers {
     invariant every (done_name, done_value) in scrubbed_headers {

@@ -160,3 +160,45 @@ test "scrubbing or checking a bare text ignores the places" {
   expect scrubber.scrub("set-cookie: sid=abcDEF123456") == "set-cookie: sid=abcDEF123456"
   expect scrubber.check("sid=abcDEF123456") succeeds
 }
+
+test "a parameter is found in a form and in a redirect, and its decoded value is sought" {
+  scrubber = with_places([("password", :parameter("user[password]")), ("code", :parameter("code"))])
+  headers: Headers = [("content-type", "application/x-www-form-urlencoded; charset=utf-8")]
+  exchange = Exchange {
+    request: Request {
+      url: "/",
+      headers,
+      body: "user%5Bpassword%5D=open+sesame%21&zipcode=12345678".bytes,
+    },
+    reply: Reply {
+      headers: [("Location", "/cb?x=1#code=SplxlOBeZQQ")],
+      body: "hello, open sesame!".bytes,
+    },
+  }
+
+  expect saved([exchange], scrubber) == [
+    Exchange {
+      request: Request {
+        url: "/",
+        headers,
+        body: "user%5Bpassword%5D=__SCRUBBED_password__&zipcode=12345678".bytes,
+      },
+      reply: Reply {
+        headers: [("Location", "/cb?x=1#code=__SCRUBBED_code__")],
+        body: "hello, __SCRUBBED_password__".bytes,
+      },
+    },
+  ]
+}
+
+test "a parameter that's short once it's decoded, or isn't text, isn't sought elsewhere" {
+  value = each("%61%62%63", "%FFabcdefgh")
+  expect saved([sent("/{value}?code={value}", [], "code={value}")], with_places([
+    ("c", :parameter("code")),
+  ])) == [sent("/{value}?code=__SCRUBBED_c__", [], "code=__SCRUBBED_c__")]
+}
+
+test "a registered value keeps its label at a parameter, as it's written or as it decodes" {
+  scrubber = with_places([("c", :parameter("code"))], [("z", each("a/b", "a%2fb"))])
+  expect saved([sent("/?code=a%2fb")], scrubber) == [sent("/?code=__SCRUBBED_z__")]
+}

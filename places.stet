@@ -2,11 +2,11 @@
 
 import ./scrubber { Label }
 
-pub type Place = header(Text) | cookie(Text)
+pub type Place = header(Text) | cookie(Text) | parameter(Text)
 
 pub fn Place.name(self) -> Str {
   match self {
-    :header(name) | :cookie(name) => name
+    :header(name) | :cookie(name) | :parameter(name) => name
   }
 }
 
@@ -21,7 +21,17 @@ internal fn Place.is_same_as(self, other: Place) -> Bool {
 pub data NamedPlace { label: Label, place: Place }
 
 // Which part of a request or a reply a text is.
-pub type Part = header(name: Str)
+pub type Part = url | header(name: Str) | body(is_form: Bool)
+
+// A body with no content-type is read as a form too.
+pub fn Part.of_body(headers: [(Text, Text)]) -> Part {
+  types = headers.filter(((name, _)) => name.equals_no_case_ascii("content-type"))
+  :body(
+    types.is_empty() or types.any(((_, value)) => {
+      value.cut(';').0.trim().equals_no_case_ascii("application/x-www-form-urlencoded")
+    })
+  )
+}
 
 // One occurrence of a named place. The bytes from `start` up to `end` spell its value, and `text`
 // is what they decode to, or none if that isn't text.
@@ -43,6 +53,10 @@ pub fn NamedPlace.sites(self, part: Part, bytes: [u8]) -> List<Site> {
       cookie_values(name, bytes, whole)
     (:cookie(name), :header(header)) if header.equals_no_case_ascii("set-cookie") =>
       cookie_values(name, bytes, Span { start: 0, end: bytes.find_or_end(';') })
+    (:parameter(name), :url) => url_values(name, bytes, whole)
+    (:parameter(name), :header(header)) if header.equals_no_case_ascii("location") =>
+      url_values(name, bytes, whole.trimmed(bytes))
+    (:parameter(name), :body(true)) => parameter_values(name, bytes, whole)
     else => []
   }
 
@@ -50,8 +64,15 @@ pub fn NamedPlace.sites(self, part: Part, bytes: [u8]) -> List<Site> {
     label: @label,
     start: span.start,
     end: span.end,
-    text: copy span.of(bytes).utf8(),
+    text: @place.decode(span.of(bytes)),
   })
+}
+
+fn Place.decode(self, written: [u8]) -> Text? {
+  match self {
+    :header(_) | :cookie(_) => copy written.utf8()
+    :parameter(_) => written.percent_decode_lenient(plus_is_space: true).into_text()
+  }
 }
 
 fn header_value(header: Str, bytes: [u8]) -> Span {
@@ -74,6 +95,22 @@ fn cookie_values(name: Str, bytes: [u8], pairs: Span) -> List<Span> {
   })
 }
 
+fn url_values(name: Str, bytes: [u8], url: Span) -> List<Span> {
+  hash = url.start + url.of(bytes).find_or_end('#')
+  query = Span { ..url, end: hash }.after('?', bytes)
+  var fragment = url.after('#', bytes)
+
+  // A page's router puts a path first, as in #/callback?code=1.
+  if fragment.of(bytes).cut('=').0.has('?') { fragment = fragment.after('?', bytes) }
+  parameter_values(name, bytes, query) + parameter_values(name, bytes, fragment)
+}
+
+fn parameter_values(name: Str, bytes: [u8], pairs: Span) -> List<Span> {
+  pair_values(bytes, pairs, '&', written => {
+    written.percent_decode_lenient(plus_is_space: true) == name.bytes
+  })
+}
+
 // Returns the value of each `name=value` among `pairs` that has a wanted name.
 fn pair_values(bytes: [u8], pairs: Span, separator: u8, is_wanted: fn([u8]) -> Bool) -> List<Span> {
   var values = List<Span>(), start = pairs.start
@@ -91,6 +128,14 @@ fn pair_values(bytes: [u8], pairs: Span, separator: u8, is_wanted: fn([u8]) -> B
 }
 
 fn Span.of(self, bytes: [u8]) -> [u8] { bytes[@start..@end] }
+
+// Returns what follows the first `separator`, which is empty if there's none.
+fn Span.after(self, separator: u8, bytes: [u8]) -> Span {
+  Span {
+    ..self,
+    start: if @of(bytes).find(separator) is some(at) { @start + at + 1 } else { @end },
+  }
+}
 
 fn Span.trimmed(self, bytes: [u8]) -> Span {
   rest = @of(bytes).trim_start()

@@ -37,3 +37,35 @@ test in_cookie {
   "set-cookie", "theme=dark; sid=b"           => "theme=dark; sid=b"
   "x-cookie", "sid=a"                         => "sid=a"
 }
+
+fn in_url(name: Str, url: Str) -> Text { shown(:parameter(name), :url, url) }
+
+test in_url {
+  "code", "/?code=a&x=1&code=b=c#code=d&code=e" => "/?code=<a>&x=1&code=<b=c>#code=<d>&code=<e>"
+  "code", "/a&code=b/code=c"                    => "/a&code=b/code=c"
+  "code", "/?zipcode=a&Code=b&code2=c&x=code=d" => "/?zipcode=a&Code=b&code2=c&x=code=d"
+  "code", "/?code&code=&&#"                     => "/?code&code=&&#"
+  "code", "/?code=a?b#code=c?d#e"               => "/?code=<a?b>#code=<c?d#e>"
+  "code", "/?next=/a?code=b#next=/a?code=c"     => "/?next=/a?code=b#next=/a?code=c"
+  "code", "/#/callback?code=a"                  => "/#/callback?code=<a>"
+  "code", "/?c%6fde=a+b%2B%c3%A9%4&code=%FF"    => "/?c%6fde=<a b+é%4>&code=<not text>"
+  "a [b]", "/?a+%5Bb%5D=c&a%20[b]=d"            => "/?a+%5Bb%5D=<c>&a%20[b]=<d>"
+  "a+b", "/?a+b=c&a%2Bb=d"                      => "/?a+b=c&a%2Bb=<d>"
+}
+
+test "the only header with parameters is location" {
+  expect shown(:parameter("code"), :header("Location"), " /?code=a ") == " /?code=<a> "
+  expect shown(:parameter("code"), :header("referer"), "/?code=a") == "/?code=a"
+}
+
+fn in_body(headers: [(Text, Text)]) -> Text {
+  shown(:parameter("code"), Part.of_body(headers), "code=a#b")
+}
+
+test in_body {
+  []                               => "code=<a#b>"
+  [("accept", "text/plain")]       => "code=<a#b>"
+  [("Content-Type", " Application/X-WWW-Form-Urlencoded ; a=b")] => "code=<a#b>"
+  [("Content-Type", "text/plain")] => "code=a#b"
+  [("content-type", "application/x-www-form-urlencoded2")] => "code=a#b"
+}
