@@ -202,3 +202,75 @@ test "a registered value keeps its label at a parameter, as it's written or as i
   scrubber = with_places([("c", :parameter("code"))], [("z", each("a/b", "a%2fb"))])
   expect saved([sent("/?code=a%2fb")], scrubber) == [sent("/?code=__SCRUBBED_z__")]
 }
+
+test "a sign-in is saved without the tokens and the cookie that the service issued" {
+  scrubber = with_places([
+    ("access", :json_field("access_token")),
+    ("refresh", :json_field("refresh_token")),
+    ("session", :cookie("sid")),
+  ])
+
+  captured = [
+    received(
+      [("Set-Cookie", "sid=abcDEF123456; Path=/"), ("content-length", "85")],
+      `{"access_token": "[REDACTED]", "refresh_token": "1\/\/0gRefresh987", "ttl": 60}`,
+    ),
+    sent("/me?t=1%2F%2F0gRefresh987", [
+      ("authorization", "Bearer [REDACTED]"),
+      ("cookie", "lang=en; sid=abcDEF123456"),
+    ]),
+  ]
+
+  expected = [
+    received(
+      [("Set-Cookie", "sid=__SCRUBBED_session__; Path=/"), ("content-length", "91")],
+      `{"access_token": "[REDACTED]", "refresh_token": "__SCRUBBED_refresh__", "ttl": 60}`,
+    ),
+    sent("/me?t=__SCRUBBED_refresh__", [
+      ("authorization", "Bearer [REDACTED]"),
+      ("cookie", "lang=en; sid=__SCRUBBED_session__"),
+    ]),
+  ]
+
+  expect saved(captured, scrubber) == expected
+  save(expected, scrubber, "again.json")
+  expect FixtureFolder.files["again.json"] == FixtureFolder.files["a.json"]
+}
+
+test "a number's marker is put in quotes at its field, and nowhere else" {
+  scrubber = with_places([("otp", :json_field("otp"))], [("z", "7654")])
+  (body, expected) = each(
+    (
+      `data: {"a":[{"otp" : 482913}],"otp":null,"id":482913,"note":"otp"}`,
+      `data: {"a":[{"otp" : "__SCRUBBED_otp__"}],"otp":null,"id":482913,"note":"otp"}`,
+    ),
+    (`{"otp":48291377,"id":48291377}`, `{"otp":"__SCRUBBED_otp__","id":__SCRUBBED_otp__}`),
+    (`{"otp":7654,"otp":76543}`, `{"otp":"__SCRUBBED_z__","otp":"__SCRUBBED_otp__"}`),
+  )
+
+  expect saved([received([], body)], scrubber) == [received([], expected)]
+}
+
+test "a value under several labels takes the first, unless it's registered" {
+  field = ("b", Place.json_field("token"))
+  header = ("a", Place.header("authorization"))
+  var scrubber = with_places(each([field, header], [header, field]))
+  label = each("a", "z")
+  if label == "z" { scrubber.register("z", "tok-12345678") }
+
+  captured = [
+    received([], `{"token":"tok-12345678"}`),
+    sent("/", [("authorization", "Bearer tok-12345678")]),
+  ]
+  expect saved(captured, scrubber) == [
+    received([], "\{\"token\":\"{marker(label)}\"}"),
+    sent("/", [("authorization", "Bearer {marker(label)}")]),
+  ]
+}
+
+test "a field is found in a body that isn't text, even if its value isn't" {
+  value = concat(["p", [0xe4], "ssword1"])
+  expect saved([sent("/", [], concat([value, `"pw":"`, value, `"`]))], with_places([
+    ("pw", :json_field("pw")),
+  ])) == [sent("/", [], concat([value, `"pw":"__SCRUBBED_pw__"`]))]
+}

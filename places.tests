@@ -69,3 +69,30 @@ test in_body {
   [("Content-Type", "text/plain")] => "code=a#b"
   [("content-type", "application/x-www-form-urlencoded2")] => "code=a#b"
 }
+
+fn in_json(text: Str) -> Text { shown(:json_field("k"), :body(false), text) }
+
+test in_json {
+  `{"k":"a","x":[{"k" : "b"}]}`              => `{"k":"<a>","x":[{"k" : "<b>"}]}`
+  "cb(\"k\"\r\n:\t1);"                       => "cb(\"k\"\r\n:\t<1>);"
+  `"k":"a\"\\","k":"\/\u00e9\ud83d\ude00\q"` => `"k":"<a"\>","k":"</é😀\q>"`
+  `"k":"a\ud83d","k":"\uDE00","k":"\\ud83d"` => `"k":"<not text>","k":"<not text>","k":"<\ud83d>"`
+  `"k":-1.50e+3,"k":007,"k":2E9}`            => `"k":<-1.50e+3>,"k":<007>,"k":<2E9>}`
+  `"k":1.,"k":2e,"k":3e-`                    => `"k":<1>.,"k":<2>e,"k":<3>e-`
+  `"k"k":1`                                  => `"k"k":<1>`
+}
+
+test "a field with anything else, or another name, is left alone" {
+  text = each(
+    `"k":null,"k":true,"k":["a"],"k":{"a":1},"k":"","k":-,"k":+1,"k":.5`,
+    `"K":1,"kk":1,k:1,'k':1,["k","a"],"k" "a"`,
+    `"{\"k\":\"a\"}"`,
+    `"k":"a\"`,
+    `"k":"a\`,
+    `"k":`,
+    `"k"`,
+  )
+
+  expect in_json(text) == text
+  expect shown(:json_field("k"), each(Part.url, :header("x")), `"k":1`) == `"k":1`
+}

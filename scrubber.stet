@@ -288,7 +288,7 @@ fn Scrubber.replace(self, bytes: [u8], targets: [Occurrence], sites: [Site] = []
     if occurrence.start > done { scrubbed.extend(bytes[done..occurrence.start]) }
     scrubbed.extend(match @credentials.get(occurrence.credential) {
       some(credential) => marker(credential.label)
-      none => marker(sites[occurrence.credential - @credentials.size].label)
+      none => sites[occurrence.credential - @credentials.size].replacement()
     })
 
     done = occurrence.end

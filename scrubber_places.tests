@@ -14,7 +14,10 @@ test "a place can be named again under its label, and under no other" {
 test "a place needs a label and a name" {
   var scrubber = Scrubber.new()
   expect scrubber.name_place(each("", "a b", "é"), :cookie("sid")) fails :bad_label
-  expect scrubber.name_place("a", each(Place.header(""), :cookie(""))) fails :empty_name("a")
+  expect scrubber.name_place(
+    "a",
+    each(Place.header(""), :cookie(""), :parameter(""), :json_field("")),
+  ) fails :empty_name("a")
   expect scrubber.name_place("b", :cookie("sid")) succeeds
 }
 

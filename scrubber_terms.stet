@@ -103,7 +103,8 @@ spec fn Scrubber.marker_of(self, index: Int, sites: [Site]) -> [u8] {
   }
 
   site = sites.get(index - @credentials.size) else return []
-  ("__SCRUBBED_" + site.label + "__").bytes
+  quote = if site.is_number { "\"" } else { "" }
+  (quote + "__SCRUBBED_" + site.label + "__" + quote).bytes
 }
 
 spec fn end_of(targets: [Occurrence]) -> Int { targets.last()?.end else 0 }
