@@ -66,8 +66,20 @@ fn exposed_in(headers: Headers, body: [u8], scrubber: Scrubber) -> List<Site> {
     + scrubber.exposed(Part.of_body(headers), body)
 }
 
-// Each part is scrubbed before it's put in a file's format, where a marker could break that format.
 pub fn scrub(exchange: Exchange, scrubber: Scrubber) -> Exchange fails Leak {
+  claim if succeeds {
+    result.is_clean(scrubber) and result.exposed(scrubber).is_empty()
+  }
+
+  // A marker that takes a delimiter with it changes what's at a place, and the next save would
+  // replace that. This ends, since each round uses up bytes that are no marker's, or joins markers.
+  var scrubbed = scrub_once(exchange, scrubber)
+  while not scrubbed.exposed(scrubber).is_empty() { scrubbed = scrub_once(scrubbed, scrubber) }
+  scrubbed
+}
+
+// Each part is scrubbed before it's put in a file's format, where a marker could break that format.
+fn scrub_once(exchange: Exchange, scrubber: Scrubber) -> Exchange fails Leak {
   claim if succeeds { result.is_clean(scrubber) }
   claim if exchange.has_no_credential(scrubber) { succeeds and result == exchange }
   claim if fails Leak { label } { exchange.leaks(label, scrubber) }

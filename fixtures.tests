@@ -274,3 +274,111 @@ test "a field is found in a body that isn't text, even if its value isn't" {
     ("pw", :json_field("pw")),
   ])) == [sent("/", [], concat([value, `"pw":"__SCRUBBED_pw__"`]))]
 }
+
+test "where scrubbing leaves more than a marker at a place, that's replaced too" {
+  scrubber = with_places(
+    [("a", :cookie("sid")), ("b", :parameter("code"))],
+    [("z", "7; Pa"), ("z", "-type")],
+  )
+  (captured, expected) = each(
+    // The registered value runs out of the cookie.
+    (
+      received([("set-cookie", "sid=q7; Path=/; Secure")]),
+      received([("set-cookie", "sid=__SCRUBBED_a__; Secure")]),
+    ),
+    // The body has no content-type once that name is scrubbed.
+    (
+      received([("content-type", "text/plain")], "code=q7"),
+      received([("content__SCRUBBED_z__", "text/plain")], "code=__SCRUBBED_b__"),
+    ),
+  )
+
+  expect saved([captured], scrubber) == [expected]
+  expect saved([expected], scrubber) == [expected]
+}
+
+test "a label can have a marker's own words in it" {
+  label = each("__SCRUBBED_a__", "SCRUBBED_a", "_")
+  expect saved([sent("/?code=q7")], with_places([(label, :parameter("code"))]))
+    == [sent("/?code={marker(label)}")]
+}
+
+// These are the names, values and punctuation of places, so that what's made of them often has
+// places that overlap or are cut short.
+const fragments: List<Text> = [
+  "k=",
+  "&k=",
+  "; k=",
+  "?k=",
+  "#k=",
+  `"k":`,
+  `"k":"`,
+  `"`,
+  `\`,
+  "&",
+  ";",
+  " ",
+  "7",
+  "q7x",
+  "12345678",
+  "tok-1234",
+  "%37",
+  "%FF",
+  "+",
+  "é",
+  "__SCRUBBED_a__",
+  "-type",
+]
+
+const header_names: List<Text> = [
+  "k", "authorization", "cookie", "set-cookie", "location", "content-type", "content-length",
+]
+
+type Fragment = Int where 0 <= it < 22
+type Jumble = List<Fragment> where it.size <= 8
+type Short = List<Fragment> where 1 <= it.size <= 3
+type HeaderName = Int where 0 <= it < 7
+type LabelIndex = Int where 0 <= it < 3
+data Drawn { url: Jumble, headers: [(HeaderName, Jumble); 2], body: Jumble, is_reply: Bool }
+
+fn joined(pieces: [Fragment]) -> Text { pieces.map(at => copy fragments[at]).join("") }
+
+fn Drawn.exchange(self) -> Exchange {
+  headers = @headers.map(((name, value)) => (copy header_names[name], joined(value)))
+  if @is_reply {
+    received(headers, joined(@body))
+  } else {
+    sent(joined(@url), headers, joined(@body))
+  }
+}
+
+fn file_of(exchanges: [Exchange], scrubber: Scrubber) -> List<u8>? {
+  save(exchanges, scrubber) catch _ { return none }
+  FixtureFolder.files["a.json"]
+}
+
+test "however places overlap, the order of naming and a second save change nothing" (
+  drawn: [Drawn; 3],
+  labels: [LabelIndex; 5],
+  values: [Short; 2],
+) {
+  kinds = [
+    Place.header("k"),
+    :header("authorization"),
+    :cookie("k"),
+    :parameter("k"),
+    :json_field("k"),
+  ]
+  named = List.filled_by(5, at => (["a", "b", "c"][labels[at]], copy kinds[at]))
+  (first, second) = (joined(values[0]), joined(values[1]))
+  registered = [("y", first[..]), (if first == second { "y" } else { "z" }, second[..])]
+  scrubber = with_places(named, registered)
+  captured = drawn.map(one => one.exchange())
+
+  // A short value can well be part of a marker or of the format, and then both have to refuse.
+  file = file_of(captured, scrubber)
+  expect file == file_of(captured, with_places(named.reversed(), registered.reversed()))
+  if file is some(contents) {
+    expect file_of(fixture_file.decode(contents), scrubber) == file
+  }
+}
