@@ -49,8 +49,10 @@ fn fixture_error(file: Str, take problem: Problem, scrubber: Scrubber) -> Fixtur
 }
 
 // Errors end up in logs, so they mustn't quote a credential either.
-fn printable(text: Str, scrubber: Scrubber) -> Text {
+fn printable(text: Str, scrubber: Scrubber, sites: [Site] = []) -> Text {
   claim is_printable(result, scrubber)
 
-  scrubber.scrub(text) catch leak { "(withheld, since it has the value of {leak.label})" }
+  scrubber.scrub_text_at(text, sites) catch leak {
+    "(withheld, since it has the value of {leak.label})"
+  }
 }

@@ -57,7 +57,7 @@ pub fn Exchange.exposed(self, scrubber: Scrubber) -> List<Site> {
   @request.exposed(scrubber) + exposed_in(@reply.headers, @reply.body, scrubber)
 }
 
-fn Request.exposed(self, scrubber: Scrubber) -> List<Site> {
+internal fn Request.exposed(self, scrubber: Scrubber) -> List<Site> {
   scrubber.exposed(:url, @url) + exposed_in(@headers, @body, scrubber)
 }
 

@@ -9,7 +9,7 @@ import system { FsError }
 import ./compression
 import ./exchanges { Exchange }
 import ./fixture_file
-import ./places
+import ./places { Part, Site }
 import ./scrubber as scrubbing
 
 // The recorder's checks can't be bypassed.

@@ -38,6 +38,10 @@ pub fn Part.of_body(headers: [(Text, Text)]) -> Part {
 // is what they decode to, or none if that isn't text.
 pub data Site { label: Label, start: Size, end: Size, text: Text?, is_number: Bool }
 
+pub fn Site.moved_by(self, offset: Size) -> Site {
+  Site { ..self, start: offset + @start, end: offset + @end }
+}
+
 // A number's marker is put in quotes, so that JSON stays JSON.
 pub fn Site.replacement(self) -> Text {
   if @is_number { "\"{marker(@label)}\"" } else { marker(@label) }

@@ -4,22 +4,32 @@ part of fixtures
 
 // What a request has to share with a recorded one. Headers are left out, since dates, trace ids and
 // the like differ from run to run.
-data RequestKey { method: Text, url: Text, body: List<u8> }
+data RequestKey { method: Text, url: List<u8>, body: List<u8> }
 
 // Recorded requests go through this too, since a stand-in such as `test` may also be an ordinary
 // part of one, and both sides then have to lose it alike.
 fn RequestKey.of(request: Request, scrubber: Scrubber) -> RequestKey fails Leak {
   RequestKey {
     method: scrubber.scrub(request.method),
-    url: scrubber.scrub(request.url),
-    body: scrubber.scrub_bytes(request.body),
+    url: comparable(:url, request.url, scrubber),
+    body: comparable(Part.of_body(request.headers), request.body, scrubber),
   }
+}
+
+// Scrubs `bytes`, and gives each value at a place that place's own marker, so that all are alike.
+fn comparable(part: Part, bytes: [u8], scrubber: Scrubber) -> List<u8> fails Leak {
+  scrubbed = scrubber.scrub_at(bytes, scrubber.sites(part, bytes))
+
+  // A stand-in that runs past the end of a place has left its own marker there.
+  sites = scrubber.sites(part, scrubbed)
+  if sites.is_empty() { scrubbed } else { scrubber.scrub_at(scrubbed, sites) }
 }
 
 pub type Replay { file: Text, scrubber: Scrubber, unused: Map<RequestKey, Deque<Reply>> }
 
 // Loads a fixture. Requests will be scrubbed before they're matched, so `scrubber` should have the
-// stand-ins that the test sends, under the labels that the real credentials had.
+// stand-ins that the test sends, under the labels that the real credentials had. A value at
+// one of its named places needs no stand-in.
 pub fn Replay.load(file: Str, take scrubber: Scrubber) -> Replay fails FixtureError
     uses FixtureFolder.load {
   claim if fails FixtureError(error) { error.is_printable(old scrubber) }
@@ -47,14 +57,21 @@ pub fn Replay.load(file: Str, take scrubber: Scrubber) -> Replay fails FixtureEr
 
 // Returns the first unused reply that was recorded for this method, URL and body.
 pub fn Replay.reply_to(edit self, request: Request) -> Reply fails FixtureError uses nothing {
-  claim if fails FixtureError(error) { error.is_printable(@scrubber) }
+  claim if fails FixtureError(error) { error.is_printable((old self).scrubber_for(request)) }
 
   key = RequestKey.of(request, @scrubber) catch leak {
-    fail fixture_error(@file, :leak(leak.label), @scrubber)
+    fail fixture_error(@file, :leak(leak.label), @scrubber_for(request))
   }
 
   if edit @unused.get(key) is some(replies) and replies.pop_front() is some(reply) { return reply }
 
-  description = printable("{request.method} {request.url}", @scrubber)
-  fail fixture_error(@file, :not_recorded(description), @scrubber)
+  scrubber = @scrubber_for(request)
+  sites = scrubber.to_mark(:url, request.url).map(site => site.moved_by(request.method.size + 1))
+  description = printable("{request.method} {request.url}", scrubber, sites)
+  fail fixture_error(@file, :not_recorded(description), scrubber)
+}
+
+// This is only for errors. A match that sought the request's values elsewhere would depend on them.
+fn Replay.scrubber_for(self, request: Request) -> Scrubber {
+  @scrubber.with_values(request.exposed(@scrubber))
 }

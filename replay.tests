@@ -1,5 +1,5 @@
 import codec
-import ./scrubber { scrubber_of }
+import ./scrubber { scrubber_of, with_places }
 
 with FixtureFolder = FakeFolder {}
 
@@ -170,4 +170,115 @@ test "a password in Latin-1 isn't saved, and its stand-in is matched" {
     problem: :not_recorded("GET /?pw=__SCRUBBED_password__"),
     ..,
   }
+}
+
+const named: List<(Text, Place)> = [
+  ("state", :parameter("state")),
+  ("otp", :json_field("otp")),
+  ("auth", :header("authorization")),
+]
+
+fn naming(credentials: [(Str, Str)] = []) -> Scrubber {
+  with_places(named.map(((label, place)) => (label[..], place)), credentials)
+}
+
+// Records these requests, with the replies 0, 1 and so on.
+fn replay_with_places(
+  requests: [Request],
+  real: [(Str, Str)] = [],
+  stand_ins: [(Str, Str)] = [],
+) -> Replay {
+  var recorder = Recorder.new()
+  for index, request in requests { recorder.capture(request, Reply { body: "{index}".bytes }) }
+  recorder.save("a.json", naming(real))
+  Replay.load("a.json", naming(stand_ins))
+}
+
+// Returns the reply's body, or the request as the error quotes it.
+fn Replay.answer(edit self, request: Request) -> Text {
+  reply = @reply_to(request) catch e {
+    return if e.problem is :not_recorded(quoted) { quoted } else { "{e}" }
+  }
+
+  reply.body.utf8_lossy()
+}
+
+fn get(url: Str) -> Request { Request { url } }
+
+fn post(body: Str, headers: Headers = []) -> Request {
+  Request { method: "POST", url: "/", headers, body: body.bytes }
+}
+
+test "any value at a place matches any other, in the order that they were recorded" {
+  var replay =
+    replay_with_places([get("/cb?state=r4nd0m-one&n=1"), get("/cb?state=r4nd0m-two&n=1")])
+  expect replay.answer(get("/cb?n=1")) == "GET /cb?n=1"
+  expect replay.answer(get("/cb?state=&n=1")) == "GET /cb?state=&n=1"
+  expect replay.answer(get("/cb?state=x&n=1")) == "0"
+  expect replay.answer(get("/cb?state=__SCRUBBED_state__&n=1")) == "1"
+  expect replay.answer(get("/cb?state=my-real-secret&n=2"))
+    == "GET /cb?state=__SCRUBBED_state__&n=2"
+  expect replay.answer(get("/cb?state=x&n=1")) == "GET /cb?state=__SCRUBBED_state__&n=1"
+}
+
+test "a value at a place is matched whatever label it had, and even if it's in the URL too" {
+  var replay = replay_with_places(
+    [get("/callback?state=real-key"), get("/callback?state=x"), get("/callback?state=")],
+    [("key", "real-key")],
+    [("key", "stand-in")],
+  )
+
+  request = get("/callback?state={each("q", "stand-in", "callback", "%FF", marker("other"))}")
+  expect replay.answer(request) == "0" and replay.answer(request) == "1"
+  expect replay.answer(request).starts_with("GET ")
+  expect replay.answer(get("/callback?state=")) == "2"
+}
+
+test "a field's number matches a string, and nothing else there does" {
+  var replay = replay_with_places([post(each(`{"otp":482913}`, `{"otp":"tok-12345678"}`))])
+  expect replay.answer(post(each(`{"otp":null}`, `{"otp":""}`, `{"otp": 1}`))) == "POST /"
+  expect replay.answer(post(each(`{"otp":1}`, `{"otp":"a\"b"}`))) == "0"
+}
+
+test "a body's parameters match only if it's a form" {
+  plain: Headers = [("content-type", "text/plain")]
+  form: Headers = [("content-type", "application/x-www-form-urlencoded")]
+  var replay = replay_with_places([post("state=a", plain), post("state=a", form)])
+  expect replay.answer(post("state=b", plain)) == "POST /"
+  expect replay.answer(post("state=b", each(form, []))) == "1"
+  expect replay.answer(post("state=a", plain)) == "0"
+}
+
+test "a stand-in is still matched beside a place, in its name, or across its end" {
+  stand_in = each("stand-in", "s&b", "e=")
+  var replay = replay_with_places(
+    [get("/real-key?state=real-key&n=1")],
+    [("key", "real-key")],
+    [("key", stand_in)],
+  )
+
+  expect replay.answer(get("/{stand_in}?state={stand_in}&n=1")) == "0"
+}
+
+test "an error has a stand-in's own marker, and hides a request's long values elsewhere too" {
+  var replay = replay_with_places([], [], [("key", "fake")])
+  expect replay.answer(get("/?state=fake")) == "GET /?state=__SCRUBBED_key__"
+
+  request = Request {
+    url: "/me?t=tok%2F12345678",
+    headers: [("authorization", "Bearer tok/12345678")],
+  }
+
+  expect replay.answer(request) == "GET /me?t=__SCRUBBED_auth__"
+
+  // That value was only this request's.
+  expect replay.answer(get(request.url)) == "GET /me?t=tok%2F12345678"
+}
+
+test "a fixture that was saved before its places were named is matched too" {
+  var recorder = Recorder.new()
+  recorder.capture(get("/cb?state=r4nd0m-one"), Reply { body: "0".bytes })
+  recorder.save("a.json", Scrubber.new())
+  var replay = Replay.load("a.json", naming())
+  expect replay.answer(get("/cb?state=x")) == "0"
 }

@@ -31,9 +31,14 @@ pub fn Scrubber.name_place(edit self, label: Str, take place: Place) fails Place
   @places.sort_by(named => named.label[..])
 }
 
-// Returns the values at the named places of `bytes`, apart from those that are just a marker.
+// Returns the values at the named places of `bytes`, apart from those that are empty.
+internal fn Scrubber.sites(self, part: Part, bytes: [u8]) -> List<Site> {
+  @places.flat_map(named => named.sites(part, bytes))
+}
+
+// The same, without those that are just a marker.
 internal fn Scrubber.exposed(self, part: Part, bytes: [u8]) -> List<Site> {
-  @places.flat_map(named => named.sites(part, bytes)).filter(site => not holds_marker(site))
+  @sites(part, bytes).filter(site => not holds_marker(site))
 }
 
 // The same, each under the label whose marker it gets. A registered value keeps its own, whether
