@@ -6,6 +6,7 @@ pub type Form = raw | base64 | base64_unpadded | base64_url | base64_url_unpadde
 
 pub fn Form.of(self, value: [u8]) -> List<u8> {
   claim result.is_empty() == value.is_empty()
+  claim result.size >= value.size
 
   match self {
     :raw => copy value

@@ -48,6 +48,8 @@ pub fn find_encoded(text: [u8], values: [[u8]]) -> List<Occurrence> {
   }
 
   shortest = values.map(value => value.size).min() else return []
+  if text.size < shortest { return [] }
+
   has_space = values.any(value => value.has(' '))
   has_latin1 = values.any(value => value.utf8() is none)
   var can_spell = [false; 256]
