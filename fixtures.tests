@@ -1,5 +1,6 @@
 // Saving with named places, from what's captured to what a reader gets back.
 
+import json
 import ./scrubber { forms_of, with_places }
 
 with FixtureFolder = FakeFolder {}
@@ -381,4 +382,77 @@ test "however places overlap, the order of naming and a second save change nothi
   if file is some(contents) {
     expect file_of(fixture_file.decode(contents), scrubber) == file
   }
+}
+
+type Spot = header | bearer | cookie | set_cookie | query | location | form | field | elsewhere
+
+// Returns an exchange that has `value` at this spot, as a client or a service would write it there.
+fn Spot.holding(self, value: Str) -> Exchange {
+  escaped = value.bytes.percent_encode(space_is_plus: true)
+  match self {
+    :header => received([("X-Key", " {value} ")])
+    :bearer => sent("/", [("Authorization", "Bearer {value}")])
+    :cookie => sent("/", [("Cookie", "a=1; sid={value}; b=2")])
+    :set_cookie => received([("Set-Cookie", "sid=\"{value}\"; Path=/")])
+    :query => sent("/?a=1&code={escaped}#b")
+    :location => received([("Location", "/?a=1#code={escaped}")])
+    :form => sent("/", [], "code={escaped}&a=1")
+    :field => received([], "[\{\"token\": {json.quote(value).replace("/", `\/`)}}]")
+    :elsewhere => received([], "<{value}>")
+  }
+}
+
+// The position of this spot's place in the test below.
+table place_index(spot: Spot) -> Int? {
+  :header                      => 0
+  :bearer                      => 1
+  :cookie or :set_cookie       => 2
+  :query or :location or :form => 3
+  :field                       => 4
+  :elsewhere                   => none
+}
+
+// None is part of another. Two have 7 and 8 bytes, and the last two are an empty one and a marker.
+const issued: List<Text> = ["q/7", "r é/81", "s é/922", "t/k=3 & é", "__SCRUBBED_old__", ""]
+
+type Issued = Int where 0 <= it < 6
+type Uses = List<(Spot, Issued)> where it.size <= 8
+
+test "a save agrees with the rules, wherever each value is" (
+  drawn: Uses,
+  labels: [LabelIndex; 5],
+  registered: Issued,
+) {
+  // A scheme with nothing after it would be the value.
+  steps = drawn.filter(((spot, at)) => spot is not :bearer or not issued[at].is_empty())
+  kinds = [
+    Place.header("x-key"),
+    :header("authorization"),
+    :cookie("sid"),
+    :parameter("code"),
+    :json_field("token"),
+  ]
+  named = List.filled_by(5, at => (["a", "B", "a.1"][labels[at]], copy kinds[at]))
+  var scrubber = with_places(named)
+  if registered < 4 { scrubber.register("z", issued[registered]) }
+
+  expected = steps.map(((spot, at)) => {
+    found_under = steps
+      .filter(step => step.1 == at)
+      .filter_map(step => place_index(step.0))
+      .map(index => named[index].0)
+    label: Str? = if at >= 4 {
+      none
+    } else if at == registered {
+      "z"
+    } else if issued[at].size < 8 {
+      place_index(spot).map(index => named[index].0)
+    } else {
+      found_under.sorted().first()
+    }
+
+    spot.holding(label.map(name => marker(name)) else issued[at])
+  })
+
+  expect saved(steps.map(((spot, at)) => spot.holding(issued[at])), scrubber) == expected
 }
