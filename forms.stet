@@ -4,9 +4,26 @@ import codec { Base64Options }
 
 pub type Form = raw | base64 | base64_unpadded | base64_url | base64_url_unpadded | percent
 
+const unreserved =
+  ascii_set_where(c => c is 'a'..='z' | 'A'..='Z' | '0'..='9' | '-' | '.' | '_' | '~')
+
+// What `of` returns. Claims need this for a value that's too long for a text, and so isn't written.
+pub spec fn Form.written(self, value: [u8]) -> [u8] {
+  claim result.size >= value.size by { escapes_never_shorten(value) }
+
+  match self {
+    :raw => value
+    :base64 => codec.base64_encoded(value, Base64Options { url: false, padded: true })
+    :base64_unpadded => codec.base64_encoded(value, Base64Options { url: false, padded: false })
+    :base64_url => codec.base64_encoded(value, Base64Options { url: true, padded: true })
+    :base64_url_unpadded => codec.base64_encoded(value, Base64Options { url: true, padded: false })
+    :percent => value.percent_encoded(unreserved, false)
+  }
+}
+
 pub fn Form.of(self, value: [u8]) -> List<u8> {
   claim result.is_empty() == value.is_empty()
-  claim result.size >= value.size
+  claim result == @written(value)
 
   match self {
     :raw => copy value
@@ -29,4 +46,10 @@ pub fn Form.counts_in(self, text: [u8], value: [u8]) -> Bool {
     :percent => value.utf8() is not none
     :base64 | :base64_unpadded | :base64_url | :base64_url_unpadded => true
   }
+}
+
+proof fn escapes_never_shorten(value: [u8]) {
+  claim every keep: AsciiSet { value.percent_encoded(keep, false).size >= value.size }
+
+  if not value.is_empty() { escapes_never_shorten(value[1..]) }
 }

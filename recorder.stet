@@ -36,21 +36,32 @@ spec fn Recorder.would_leak(self, label: [u8], file: [u8], scrubber: Scrubber) -
 // Scrubs all that has been captured, and saves it in the fixture folder as `file`.
 pub fn Recorder.save(self, file: Str, scrubber: Scrubber) fails FixtureError
     uses FixtureFolder.save {
+  // This has the registered values, and those that were found at the named places.
+  spec full = @extend(scrubber)
+
   claim before FixtureFolder.save(name, contents) {
-    name == file and scrubber.is_clean(name) and scrubber.is_clean(contents)
+    name == file and full.is_clean(name) and full.is_clean(contents)
+  }
+
+  claim before FixtureFolder.save(_, contents) {
+    scrubber.is_clean(contents) and every exchange in @unscrubbed() {
+      every site in exchange.exposed(scrubber) {
+        if site.text is some(value) and value.size >= 8 { not scrubbing.shows(contents, value) }
+      }
+    }
   }
 
   // A body is escaped or in base64 there, so this is about what a reader gets back from the file.
   claim before FixtureFolder.save(_, contents) {
     if fixture_file.decode(contents) returns saved {
-      every exchange in saved { exchange.is_clean(scrubber) }
+      every exchange in saved {
+        exchange.is_clean(full) and exchange.exposed(full).is_empty()
+      }
     }
   }
 
   // `encode` claims that this reads back as it was written.
-  claim before FixtureFolder.save(_, contents) {
-    contents == fixture_file.encode(@scrubbed(scrubber))
-  }
+  claim before FixtureFolder.save(_, contents) { contents == fixture_file.encode(@scrubbed(full)) }
 
   claim before FixtureFolder.save(_, _) {
     every exchange in @unscrubbed() { not compression.is_compressed(exchange) }
@@ -73,12 +84,13 @@ pub fn Recorder.save(self, file: Str, scrubber: Scrubber) fails FixtureError
     any exchange in @unscrubbed() { compression.is_compressed(exchange) }
   }
 
-  claim if fails FixtureError { problem: :leak(label), .. } { @would_leak(label, file, scrubber) }
-  claim if fails FixtureError(error) and scrubber.is_absent_from(file) { error.file == file }
-  claim if fails FixtureError(error) { error.is_printable(scrubber) }
+  claim if fails FixtureError { problem: :leak(label), .. } { @would_leak(label, file, full) }
+  claim if fails FixtureError(error) and full.is_absent_from(file) { error.file == file }
+  claim if fails FixtureError(error) { error.is_printable(full) }
 
   // This comes first, since an error mustn't quote a value that was found either.
   extended = @extend(scrubber)
+  prove identical(extended, full)
   name = FileName.of(copy file) else fail fixture_error(file, :bad_name, extended)
   if @unscrubbed().any(compression.is_compressed) {
     fail fixture_error(file, :compressed_body, extended)
@@ -97,6 +109,16 @@ pub fn Recorder.save(self, file: Str, scrubber: Scrubber) fails FixtureError
 
 // Returns `scrubber` with the values at this fixture's named places registered.
 fn Recorder.extend(self, scrubber: Scrubber) -> Scrubber {
+  claim every bytes: List<u8> {
+    if result.is_clean(bytes) { scrubber.is_clean(bytes) }
+  }
+
+  claim every exchange in @unscrubbed() {
+    every site in exchange.exposed(scrubber) {
+      if site.text is some(value) and value.size >= 8 { result.has_value(value) }
+    }
+  }
+
   scrubber.with_values(@unscrubbed().flat_map(exchange => exchange.exposed(scrubber)))
 }
 
@@ -105,7 +127,9 @@ fn Recorder.scrubbed_contents(self, name: FileName, scrubber: Scrubber) -> Text 
   claim if succeeds { result == fixture_file.encode(@scrubbed(scrubber)) }
   claim if fails Leak { label } { @would_leak(label, name, scrubber) }
   claim if succeeds and fixture_file.decode(result) returns saved {
-    every exchange in saved { exchange.is_clean(scrubber) }
+    every exchange in saved {
+      exchange.is_clean(scrubber) and exchange.exposed(scrubber).is_empty()
+    }
   }
 
   // The name reaches the disk too.
@@ -122,7 +146,9 @@ fn Recorder.scrubbed(self, scrubber: Scrubber) -> List<Exchange> fails Leak {
 
   claim if succeeds {
     result.size == captured.size and every i, exchange in result {
-      exchange == exchanges.scrub(captured[i], scrubber) and exchange.is_clean(scrubber)
+      exchange == exchanges.scrub(captured[i], scrubber)
+        and exchange.is_clean(scrubber)
+        and exchange.exposed(scrubber).is_empty()
     }
   }
 
@@ -133,7 +159,9 @@ fn Recorder.scrubbed(self, scrubber: Scrubber) -> List<Exchange> fails Leak {
   var scrubbed = List<Exchange>()
   for at, exchange in @unscrubbed() {
     invariant scrubbed.size == at and every i, done in scrubbed {
-      done == exchanges.scrub(captured[i], scrubber) and done.is_clean(scrubber)
+      done == exchanges.scrub(captured[i], scrubber)
+        and done.is_clean(scrubber)
+        and done.exposed(scrubber).is_empty()
     }
 
     scrubbed.push(exchanges.scrub(exchange, scrubber))

@@ -182,12 +182,12 @@ pub fn Scrubber.scrub_bytes(self, bytes: [u8]) -> List<u8> fails Leak {
 internal fn Scrubber.scrub_at(self, bytes: [u8], sites: [Site]) -> List<u8> fails Leak {
   claim if succeeds { @is_clean(result) and @targets(result).is_empty() }
   claim if @is_absent_from(bytes) and sites.is_empty() { succeeds and result == bytes }
-  claim if @targets(bytes, sites).is_empty() { succeeds and result == bytes }
+  claim if @targets(bytes).is_empty() and sites.is_empty() { succeeds and result == bytes }
   claim if succeeds { result == @with_markers(bytes, sites) }
   claim if fails Leak { label } { @survives(label, bytes, sites) }
 
-  targets = @targets(bytes, sites)
-  if targets.is_empty() { return copy bytes }
+  targets = @targets_with(bytes, sites)
+  if targets.is_empty() and sites.is_empty() { return copy bytes }
 
   scrubbed = @replace(bytes, targets, sites)
   @check(scrubbed)
@@ -209,15 +209,38 @@ pub fn Scrubber.check(self, bytes: [u8]) fails Leak {
   }
 }
 
-// Returns the parts of `bytes` that get a marker, in order. Sites are numbered after the
-// credentials.
-fn Scrubber.targets(self, bytes: [u8], sites: [Site] = []) -> List<Occurrence> {
+// Returns the parts of `bytes` that get a marker, in order.
+fn Scrubber.targets(self, bytes: [u8]) -> List<Occurrence> {
   claim if result.is_empty() { @is_clean(bytes) }
-  claim if sites.is_empty() { @are_in(result, bytes) }
+  claim @are_in(result, bytes)
   claim every i in 1..result.size { result[i - 1].end < result[i].end }
 
   // No piece of a credential is left beside a marker, even where two overlap.
   claim every form in Form.all { @covers_form(result, bytes, form) }
+
+  found = @find(bytes)
+
+  // A listed form that's there has a first byte, which the cover has to keep.
+  prove every one in found {
+    if one.start < one.end { occurrences.is_covered(found, one.start) }
+  }
+
+  occurrences.cover(found)
+}
+
+// The same with these sites too, which are numbered after the credentials.
+fn Scrubber.targets_with(self, bytes: [u8], sites: [Site]) -> List<Occurrence> {
+  claim if sites.is_empty() { result == @targets(bytes) }
+  claim every site in sites {
+    every at in site.start..site.end { occurrences.is_covered(result, at) }
+  }
+
+  claim every at: Int {
+    if occurrences.is_covered(@targets(bytes), at) { occurrences.is_covered(result, at) }
+  }
+
+  targets = @targets(bytes)
+  if sites.is_empty() { return targets }
 
   // A site comes first, so it keeps its own marker where the search finds the very same bytes.
   var found = List<Occurrence>()
@@ -229,14 +252,7 @@ fn Scrubber.targets(self, bytes: [u8], sites: [Site] = []) -> List<Occurrence> {
     })
   }
 
-  found.append(@find(bytes))
-
-  // A listed form that's there has a first byte, which the cover has to keep.
-  prove every one in found {
-    if one.start < one.end { occurrences.is_covered(found, one.start) }
-  }
-
-  occurrences.cover(found)
+  occurrences.cover(found + targets)
 }
 
 fn Scrubber.find(self, bytes: [u8]) -> List<Occurrence> {

@@ -20,13 +20,24 @@ pub PlaceError is Shown {
 // Names a place whose values are credentials. A label can have several places, but a place has only
 // one label, or its marker would depend on the order of these calls.
 pub fn Scrubber.name_place(edit self, label: Str, take place: Place) fails PlaceError uses nothing {
-  checked = Label.of(copy label) else fail :bad_label
-  if place.name().is_empty() { fail :empty_name(checked) }
-  if @places.first_where(known => known.place.is_same_as(place)) is some(known) {
-    if known.label != label { fail :already_named(known.label) }
-    return
+  claim succeeds
+    == (is_label(label) and not (old place).name().is_empty() and every known in old @places {
+      if known.place.is_same_as(old place) { known.label == label }
+    })
+
+  claim every known in old @places { @places.has(known) }
+  claim if succeeds {
+    any known in @places { known.label == label and known.place.is_same_as(old place) }
   }
 
+  checked = Label.of(copy label) else fail :bad_label
+  if place.name().is_empty() { fail :empty_name(checked) }
+  if @places.first_where(known => known.place.is_same_as(place) and known.label != label)
+      is some(known) {
+    fail :already_named(known.label)
+  }
+
+  if @places.any(known => known.place.is_same_as(place)) { return }
   @places.push(NamedPlace { label: checked, place })
   @places.sort_by(named => named.label[..])
 }
@@ -44,6 +55,8 @@ internal fn Scrubber.exposed(self, part: Part, bytes: [u8]) -> List<Site> {
 // The same, each under the label whose marker it gets. A registered value keeps its own, whether
 // that's the value as it's written there or as it decodes.
 internal fn Scrubber.to_mark(self, part: Part, bytes: [u8]) -> List<Site> {
+  claim result.size == @exposed(part, bytes).size
+
   var sites = @exposed(part, bytes)
   for edit site in sites {
     if @label_of(bytes[site.start..site.end]) is some(label) {
@@ -69,12 +82,46 @@ fn holds_marker(site: Site) -> Bool {
 
 // Returns a scrubber for one fixture, in which the values that were found there are registered too.
 internal fn Scrubber.with_values(self, sites: [Site]) -> Scrubber {
+  claim result.places == @places
+  claim every known in @credentials { result.looks_for(known.label, known.value()) }
+  claim every bytes: List<u8> {
+    if result.is_clean(bytes) { @is_clean(bytes) }
+  }
+
+  claim every site in sites {
+    if site.text is some(value) and value.size >= 8 { result.has_value(value) }
+  }
+
+  // A registered value keeps its own label. Nothing else is registered but a long value that was
+  // found, under a label that it was found under.
+  claim every label: List<u8> {
+    every value: List<u8> {
+      (not @has(label, value) or result.has(label, value))
+        and (not result.has(label, value) or @has(label, value) or is_long_at(sites, label, value))
+    }
+  }
+
   var extended = Scrubber {
     credentials: @credentials.map(known => known.copied()),
     places: @places,
   }
 
-  for site in sites.sorted_by(site => site.label[..]) {
+  sorted = sites.sorted_by(site => site.label[..])
+  for at, site in sorted {
+    invariant every done in sorted[..at] {
+      if done.text is some(value) and value.size >= 8 { extended.has_value(value) }
+    }
+
+    invariant every label: List<u8> {
+      every value: List<u8> {
+        (not @has(label, value) or extended.has(label, value))
+          and (not extended.has(label, value)
+            or @has(label, value)
+            or is_long_at(sites, label, value))
+      }
+    }
+
+    prove sites.has(site)
     if site.text is some(value) and value.size >= min_size_to_seek {
       // This fails only if the value has a label already, the caller's own or an earlier one.
       extended.register(site.label, value) catch _ {}
