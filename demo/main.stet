@@ -22,17 +22,11 @@ fn record_login(password: Str) {
   var scrubber = Scrubber.new(), recorder = Recorder.new()
   scrubber.register("password", password)
 
+  // The service makes up the session, so this says where it will be.
+  scrubber.name_place("session", :cookie("session"))
+
   request = login_request(password)
-  reply = call_service(request)
-  recorder.capture(request, reply)
-
-  // The service makes up the session, so it's registered now, before anything is saved.
-  for (name, value) in reply.headers {
-    if name == "set-cookie" and value.strip_prefix("session=") is some(cookie) {
-      scrubber.register("session", cookie.cut(';').0)
-    }
-  }
-
+  recorder.capture(request, call_service(request))
   recorder.save("login.json", scrubber)
 }
 
