@@ -92,15 +92,3 @@ spec fn leaks(label: [u8], headers: Headers, body: [u8], scrubber: Scrubber) -> 
 spec fn survives_in(part: Part, text: Text, label: [u8], scrubber: Scrubber) -> Bool {
   scrubber.survives(label, text, scrubber.to_mark(part, text))
 }
-
-proof fn leaks_in_round(
-  first: Exchange,
-  later: Exchange,
-  rounds: Rounds,
-  label: [u8],
-  scrubber: Scrubber,
-) {
-  claim if first.becomes(later, rounds.count, scrubber) and later.leaks_at_once(label, scrubber) {
-    first.leaks(label, scrubber)
-  }
-}

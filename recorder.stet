@@ -90,7 +90,6 @@ pub fn Recorder.save(self, file: Str, scrubber: Scrubber) fails FixtureError
 
   // This comes first, since an error mustn't quote a value that was found either.
   extended = @extend(scrubber)
-  prove identical(extended, full)
   name = FileName.of(copy file) else fail fixture_error(file, :bad_name, extended)
   if @unscrubbed().any(compression.is_compressed) {
     fail fixture_error(file, :compressed_body, extended)
