@@ -2,9 +2,9 @@
 ## Open questions
 - **Is a lone word in `authorization` a scheme or a value?** `Bearer` with nothing after it can't be
   told from a bare token, so it's taken for the value, and gets a marker.
-- **Is a JSON string that's never closed a string?** In a body that's cut off, as in `{"token":"abc`,
-  it's taken for "anything else" and left alone, so the start of a token can be saved. The
-  alternative is to replace the rest of the body.
+- **Is a JSON string that's never closed a string?** In a body that's cut off, as in
+  `{"token":"abc`, it's taken for "anything else" and left alone, so the start of a token can be
+  saved. The alternative is to replace the rest of the body.
 
 ## Rules that must always hold
 1. No credential that I registered reaches the disk: not raw, not in base64, not percent-encoded,
@@ -17,15 +17,16 @@
 5. Scrubbing a scrubbed text changes nothing. Saving a fixture's exchanges again, with the same
    places and values, gives the same file.
 6. A marker depends only on its label, so a credential that I registered has the same marker in
-   every fixture. The file doesn't depend on the order in which I named places and registered values.
+   every fixture. The file doesn't depend on the order in which I named places and registered
+   values.
 7. Recording writes only inside the fixture folder.
 8. The package never prints a credential, even in an error, unless I put it in a label.
 
 ## Other rules
 - Where credentials or values at places overlap, every byte of each is replaced. One that's wholly
   inside others gets no marker of its own.
-- If that leaves a place with more than one marker in it, or makes a new place, all that's there gets
-  the place's marker. Otherwise saving again would change the file.
+- If that leaves a place with more than one marker in it, or makes a new place, all that's there
+  gets the place's marker. Otherwise saving again would change the file.
 - Where one credential is exactly a form of another, its own label's marker is used. That goes for
   what's written at a place too, before it's decoded.
 - A value is "just a marker" if it's one marker, of any label, even one that this scrubber lacks.
