@@ -1,10 +1,8 @@
 # Notes
 ## Open questions
-- **Is a lone word in `authorization` a scheme or a value?** `Bearer` with nothing after it can't be
-  told from a bare token, so it's taken for the value, and gets a marker.
-- **Is a JSON string that's never closed a string?** In a body that's cut off, as in
-  `{"token":"abc`, it's taken for "anything else" and left alone, so the start of a token can be
-  saved. The alternative is to replace the rest of the body.
+- **Should a replay's error quote a compressed body?** Its escaped bytes could be unpacked from a
+  log, credentials and all, and rule 8 outranks the quote. So a body that a save would refuse as
+  compressed is withheld, unless the scrubber has no credential and no place.
 
 ## Rules that must always hold
 1. No credential that I registered reaches the disk: not raw, not in base64, not percent-encoded,
@@ -21,6 +19,8 @@
    values.
 7. Recording writes only inside the fixture folder.
 8. The package never prints a credential, even in an error, unless I put it in a label.
+9. The body that a replay's error quotes is short, and has no ASCII control character in it,
+   whatever was sent.
 
 ## Other rules
 - Where credentials or values at places overlap, every byte of each is replaced. One that's wholly
@@ -43,3 +43,7 @@
   same request, and are answered in the order that they were recorded.
 - In a replay, each request's own `content-type` says whether its body has parameters.
 - A replay's error also hides the request's values of 8 bytes or more wherever else it quotes them.
+- That error scrubs the whole body before it cuts it, so the 100 bytes are those of the scrubbed
+  body, and the cut can fall inside a marker.
+- If the escapes or the `...` would spell a credential, the body is withheld. A marker for each
+  could make the quote long.
