@@ -1,0 +1,37 @@
+// Shows the start of any bytes on one line of a log.
+
+const max_size = 100
+
+// Returns the first 100 bytes, or fewer if that would split a character, with escapes for those
+// that a log can't show. If any are left out, `...` follows.
+pub fn of(bytes: [u8]) -> Text {
+  var shown = "", at = 0
+  while at < bytes.size {
+    (piece, size) = piece_at(bytes, at)
+    if at + size > max_size { return shown + "..." }
+    shown.add(piece)
+    at += size
+  }
+
+  shown
+}
+
+// Returns how to show the character or the stray byte at `at`, and how many bytes that is.
+fn piece_at(bytes: [u8], at: Size) -> (Text, Size) {
+  if bytes.decode_char(at) is some((_, size)) and size > 1 {
+    return (bytes[at..at + size].utf8_lossy(), size)
+  }
+
+  (escaped(bytes[at]), 1)
+}
+
+fn escaped(byte: u8) -> Text {
+  match byte {
+    '\n' => `\n`
+    '\r' => `\r`
+    '\t' => `\t`
+    '\\' => `\\`
+    ' '..='~' => "{Char(byte)}"
+    else => `\x` + byte.hex(2)
+  }
+}
