@@ -5,12 +5,13 @@ part of fixtures
 // `file` is the fixture's name, with any credential in it scrubbed.
 pub data FixtureError { file: Text, problem: Problem }
 
+// The `body` of `not_recorded` is as the message quotes it, and is empty if the request had none.
 pub type Problem =
   | leak(Label)
   | compressed_body
   | bad_name
   | damaged(why: Text)
-  | not_recorded(request: Text)
+  | not_recorded(request: Text, body: Text)
   | folder(FsError)
   | no_answer
 
@@ -21,7 +22,8 @@ pub FixtureError is Shown {
       :compressed_body => "a compressed body can't be scrubbed, so unpack it before it's captured"
       :bad_name => "a fixture's name has to be that of one file, with no folder"
       :damaged(why) => "it isn't a valid fixture: {why}"
-      :not_recorded(request) => "it has no unused reply to {request} with that body"
+      :not_recorded(request, "") => "it has no unused reply to {request} with no body"
+      :not_recorded(request, body) => "it has no unused reply to {request} with the body: {body}"
       :folder(cause) => "{cause}"
       :no_answer => "the fixture folder didn't answer"
     }
@@ -33,7 +35,8 @@ pub FixtureError is Shown {
 // Whether all the outside text that this error quotes is safe to print.
 spec fn FixtureError.is_printable(self, scrubber: Scrubber) -> Bool {
   is_printable(@file, scrubber) and match @problem {
-    :damaged(quoted) | :not_recorded(quoted) => is_printable(quoted, scrubber)
+    :damaged(why) => is_printable(why, scrubber)
+    :not_recorded(request, body) => is_printable(request, scrubber) and is_printable(body, scrubber)
     :leak(_) | :compressed_body | :bad_name | :folder(_) | :no_answer => true
   }
 }
@@ -52,7 +55,19 @@ fn fixture_error(file: Str, take problem: Problem, scrubber: Scrubber) -> Fixtur
 fn printable(text: Str, scrubber: Scrubber, sites: [Site] = []) -> Text {
   claim is_printable(result, scrubber)
 
-  scrubber.scrub_text_at(text, sites) catch leak {
-    "(withheld, since it has the value of {leak.label})"
-  }
+  scrubber.scrub_text_at(text, sites) catch leak { withheld(leak) }
 }
+
+// The whole body is scrubbed before it's cut or escaped, since either could hide a credential from
+// the search.
+fn printable_body(request: Request, scrubber: Scrubber) -> Text {
+  sites = scrubber.to_mark(Part.of_body(request.headers), request.body)
+  scrubbed = scrubber.scrub_at(request.body, sites) catch leak { return withheld(leak) }
+  quoted = excerpt.of(scrubbed)
+
+  // The escapes or the dots could spell a credential that the body doesn't have.
+  scrubber.check(quoted) catch leak { return withheld(leak) }
+  quoted
+}
+
+fn withheld(leak: Leak) -> Text { "(withheld, since it has the value of {leak.label})" }

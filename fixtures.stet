@@ -7,6 +7,7 @@ part errors, folder, recorder, replay
 import grants
 import system { FsError }
 import ./compression
+import ./excerpt
 import ./exchanges { Exchange }
 import ./fixture_file
 import ./places { Part, Site }

@@ -68,7 +68,8 @@ pub fn Replay.reply_to(edit self, request: Request) -> Reply fails FixtureError 
   scrubber = @scrubber_for(request)
   sites = scrubber.to_mark(:url, request.url).map(site => site.moved_by(request.method.size + 1))
   description = printable("{request.method} {request.url}", scrubber, sites)
-  fail fixture_error(@file, :not_recorded(description), scrubber)
+  body = printable_body(request, scrubber)
+  fail fixture_error(@file, :not_recorded(description, body), scrubber)
 }
 
 // This is only for errors. A match that sought the request's values elsewhere would depend on them.

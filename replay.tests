@@ -1,5 +1,5 @@
 import codec
-import ./scrubber { scrubber_of, with_places }
+import ./scrubber { forms_of, scrubber_of, with_places }
 
 with FixtureFolder = FakeFolder {}
 
@@ -27,7 +27,7 @@ test "a stand-in may also be an ordinary part of a request" {
   var replay = Replay.load("a.json", scrubber_of([("key", stand_in)]))
   expect replay.reply_to(Request { url: "/test/items", body: "GET a test".bytes }).status == 202
   expect replay.reply_to(Request { url: "/test/items?key=other" }) fails FixtureError {
-    problem: :not_recorded(_),
+    problem: :not_recorded(_, _),
     ..,
   }
 
@@ -83,7 +83,7 @@ test "each reply is used once, in order" (recorded: List<(Call, u16)>, calls: Li
     if model.find_where(entry => entry.0 == call) is some(at) {
       expect replay.reply_to(call.request()).status == model.remove(at).1
     } else {
-      expect replay.reply_to(call.request()) fails FixtureError { problem: :not_recorded(_), .. }
+      expect replay.reply_to(call.request()) fails FixtureError { problem: :not_recorded(_, _), .. }
     }
   }
 }
@@ -92,7 +92,7 @@ test "a request that can't be answered isn't quoted with its credential" {
   var replay = replay_of([])
   expect replay.reply_to(Request { url: "/?k=a+stand-in" }) fails FixtureError {
     file: "a.json",
-    problem: :not_recorded("GET /?k=__SCRUBBED_key__"),
+    problem: :not_recorded("GET /?k=__SCRUBBED_key__", ""),
   }
 
   replay = Replay.load("a.json", scrubber_of([("key", "SCRUBBED")]))
@@ -137,7 +137,7 @@ test "a password that's escaped for XML isn't saved, and its stand-in is matched
   var replay = Replay.load("a.json", scrubber_of([("password", "stand&in")]))
   expect replay.reply_to(Request { ..real, body: "<pw>stand&amp;in</pw>".bytes }).body == "ok".bytes
   expect replay.reply_to(Request { url: "/?pw=stand&#38;in" }) fails FixtureError {
-    problem: :not_recorded("GET /?pw=__SCRUBBED_password__"),
+    problem: :not_recorded("GET /?pw=__SCRUBBED_password__", ""),
     ..,
   }
 }
@@ -151,7 +151,7 @@ test "a cookie that's echoed decoded isn't saved, and its stand-in is matched" {
   var replay = Replay.load("a.json", scrubber_of([("session", "s%3Astand-in")]))
   expect replay.reply_to(Request { url: "/s:stand-in" }).body == "__SCRUBBED_session__".bytes
   expect replay.reply_to(Request { url: "/s:stand-in" }) fails FixtureError {
-    problem: :not_recorded("GET /__SCRUBBED_session__"),
+    problem: :not_recorded("GET /__SCRUBBED_session__", ""),
     ..,
   }
 }
@@ -167,7 +167,7 @@ test "a password in Latin-1 isn't saved, and its stand-in is matched" {
   request = Request { url: "/?pw=st%E4nd-in" }
   expect replay.reply_to(request).body == concat([[0xbb], "__SCRUBBED_password__", [0xab]])
   expect replay.reply_to(request) fails FixtureError {
-    problem: :not_recorded("GET /?pw=__SCRUBBED_password__"),
+    problem: :not_recorded("GET /?pw=__SCRUBBED_password__", ""),
     ..,
   }
 }
@@ -197,7 +197,7 @@ fn replay_with_places(
 // Returns the reply's body, or the request as the error quotes it.
 fn Replay.answer(edit self, request: Request) -> Text {
   reply = @reply_to(request) catch e {
-    return if e.problem is :not_recorded(quoted) { quoted } else { "{e}" }
+    return if e.problem is :not_recorded(quoted, _) { quoted } else { "{e}" }
   }
 
   reply.body.utf8_lossy()
@@ -281,4 +281,106 @@ test "a fixture that was saved before its places were named is matched too" {
   recorder.save("a.json", Scrubber.new())
   var replay = Replay.load("a.json", naming())
   expect replay.answer(get("/cb?state=x")) == "0"
+}
+
+fn shop() -> Replay {
+  var recorder = Recorder.new()
+  recorder.capture(to_cart("item=1"), Reply { body: "ok".bytes })
+  recorder.save("shop.json", Scrubber.new())
+  Replay.load("shop.json", Scrubber.new())
+}
+
+fn to_cart(body: [u8]) -> Request { Request { method: "POST", url: "/cart", body } }
+
+// Returns the error's message for a request that has no reply.
+fn Replay.refusal(edit self, request: Request) -> Text {
+  _ = @reply_to(request) catch e { return "{e}" }
+  panic("it was answered")
+}
+
+// Returns what that message shows for the body.
+fn Replay.quote(edit self, request: Request) -> Text {
+  message = @refusal(request)
+  message.cut_text(" with the body: ").1 else panic("no body was quoted")
+}
+
+test "an error quotes the body of a request that has no reply" {
+  start = "fixture shop.json: it has no unused reply to"
+  var replay = shop()
+  expect replay.refusal(to_cart("item=2")) == "{start} POST /cart with the body: item=2"
+  expect replay.reply_to(to_cart("item=1")).body == "ok".bytes
+  expect replay.refusal(to_cart("item=1")) == "{start} POST /cart with the body: item=1"
+  expect replay.refusal(get("/cart?page=2")) == "{start} GET /cart?page=2 with no body"
+}
+
+test "a quoted body is cut and escaped" {
+  a = "a".repeat(100)
+  var replay = shop()
+  expect replay.quote(to_cart(a)) == a
+  expect replay.quote(to_cart("a".repeat(101))) == "{a}..."
+  expect replay.quote(to_cart("a".repeat(1_000_000))) == "{a}..."
+  expect replay.quote(to_cart("{a[..98]}é")) == "{a[..98]}é"
+  expect replay.quote(to_cart("{a[..99]}é")) == "{a[..99]}..."
+  expect replay.quote(to_cart("\{\r\n\t\"dir\": \"C:\\tmp\"\n}")) == `{\r\n\t"dir": "C:\\tmp"\n}`
+  expect replay.quote(to_cart([0x00, 0xff, 0x41, 0xc3, 0xa9, 0x7f, 0xc3])) == `\x00\xffAé\x7f\xc3`
+  expect replay.quote(to_cart("\n".repeat(101))) == `\n`.repeat(100) + "..."
+}
+
+test "a credential in a quoted body gets its marker, wherever the cut falls" {
+  value = "s3cr\\ét/\t+key"
+  latin1 = concat(["s3cr\\", [0xe9], "t/\t+key"])
+  written = each(forms_of(value).map(form => copy form.bytes) + [latin1])
+  var replay = replay_with_places([], [], [("key", value)])
+  for count in 75..=101 {
+    before = " ".repeat(count)
+    expect replay.quote(to_cart(concat([before, written]))) == excerpt.of(before + marker("key"))
+  }
+}
+
+test "a value at a place in a quoted body gets a marker, wherever the cut falls" {
+  (written, scrubbed) = each(
+    ("&state=q7&n=1", "&state=__SCRUBBED_state__&n=1"),
+    ("&state=%FFq7", "&state=__SCRUBBED_state__"),
+    ("&state=fake", "&state=__SCRUBBED_key__"),
+    (`{"otp":482913}`, `{"otp":"__SCRUBBED_otp__"}`),
+    (`{"otp":"tok-12345678"}`, `{"otp":"__SCRUBBED_otp__"}`),
+  )
+
+  var replay = replay_with_places([], [], [("key", "fake")])
+  for count in 70..=101 {
+    before = " ".repeat(count)
+    expect replay.quote(post(before + written)) == excerpt.of(before + scrubbed)
+  }
+}
+
+test "the 100 bytes are those of the scrubbed body" {
+  var replay = replay_with_places([])
+  expect replay.quote(post("state={"x".repeat(500)}&n=1")) == "state=__SCRUBBED_state__&n=1"
+  expect replay.quote(post("state=x&".repeat(5))) == "state=__SCRUBBED_state__&".repeat(4) + "..."
+}
+
+test "a quoted body's parameters are places only if it's a form" {
+  var replay = replay_with_places([])
+  expect replay.quote(post("state=a", [("content-type", "text/plain")])) == "state=a"
+}
+
+test "a quoted body hides a long value whose place is elsewhere in the request" {
+  body = "t=tok%2F12345678&n=" + "1".repeat(100)
+  (request, label) = each(
+    (post(body, [("authorization", "Bearer tok/12345678")]), "auth"),
+    (Request { ..post(body), url: "/?state=tok/12345678" }, "state"),
+    (post("{body}&state=tok/12345678"), "state"),
+  )
+
+  var replay = replay_with_places([])
+  expect replay.quote(request).starts_with("t={marker(label)}&n=111")
+}
+
+test "a body is withheld if a marker, an escape or the dots would spell a credential" {
+  var replay = replay_with_places([])
+  expect replay.quote(post("state=SCRUBBED")) == "(withheld, since it has the value of state)"
+
+  (body, value) = each(("pass\nword", `pass\nword`), ("a\\b", `a\\b`), ("q".repeat(101), "q.."))
+  replay = replay_with_places([], [], [("key", value)])
+  expect replay.quote(post(body)) == "(withheld, since it has the value of key)"
 }
