@@ -33,7 +33,7 @@ pub fn is_compressed(exchange: Exchange) -> Bool {
     or has_compressed_body(exchange.reply.headers, exchange.reply.body)
 }
 
-fn has_compressed_body(headers: Headers, body: [u8]) -> Bool {
+pub fn has_compressed_body(headers: Headers, body: [u8]) -> Bool {
   if has_signature(body) or unpacks_as_zlib(body) { return true }
 
   // Some clients unpack a body and keep its header, so a body that's text counts as unpacked.

@@ -1,4 +1,5 @@
 import codec
+import gzip
 import ./scrubber { forms_of, scrubber_of, with_places }
 
 with FixtureFolder = FakeFolder {}
@@ -205,8 +206,8 @@ fn Replay.answer(edit self, request: Request) -> Text {
 
 fn get(url: Str) -> Request { Request { url } }
 
-fn post(body: Str, headers: Headers = []) -> Request {
-  Request { method: "POST", url: "/", headers, body: body.bytes }
+fn post(body: [u8], headers: Headers = []) -> Request {
+  Request { method: "POST", url: "/", headers, body }
 }
 
 test "any value at a place matches any other, in the order that they were recorded" {
@@ -383,4 +384,24 @@ test "a body is withheld if a marker, an escape or the dots would spell a creden
   (body, value) = each(("pass\nword", `pass\nword`), ("a\\b", `a\\b`), ("q".repeat(101), "q.."))
   replay = replay_with_places([], [], [("key", value)])
   expect replay.quote(post(body)) == "(withheld, since it has the value of key)"
+}
+
+test "a compressed body is withheld, unless there's nothing to hide" {
+  request = each(
+    post(gzip.compress("state=tok-12345678&key=a stand-in")),
+    post([0x1b, 0xff], [("content-encoding", "br")]),
+  )
+
+  var replay = if each(true, false) { replay_of([]) } else { replay_with_places([]) }
+  expect replay.quote(request) == "(withheld, since it's compressed)"
+
+  replay = shop()
+  expect replay.quote(request) == excerpt.of(request.body)
+}
+
+test "a body that only says that it's compressed is quoted" {
+  headers: Headers = [("content-encoding", "gzip")]
+  var replay = replay_with_places([])
+  expect replay.quote(post("state=a", headers)) == "state=__SCRUBBED_state__"
+  expect replay.refusal(post("", headers)).ends_with(" with no body")
 }

@@ -78,6 +78,10 @@ pub fn Scrubber.new() -> Scrubber {
   Scrubber { credentials: [], places: [] }
 }
 
+internal fn Scrubber.has_nothing_to_hide(self) -> Bool {
+  @credentials.is_empty() and @places.is_empty()
+}
+
 // Registers a credential. A label can have several values, as a session cookie that's renewed does,
 // but a value has only one label, or its marker would depend on the order of these calls.
 pub fn Scrubber.register(edit self, label: Str, value: Str) fails RegisterError uses nothing {
