@@ -1,5 +1,5 @@
 // Records and replays bodies of 16 MiB, the most that std's HTTP client accepts by default, on the
-// real disk.
+// real disk. It also sends each as a request that has no reply.
 
 import codec
 import fixtures { DiskFolder, FixtureFolder, Recorder, Replay, Reply, Request, Scrubber }
@@ -38,6 +38,23 @@ fn round_trip(name: Str, body: [u8], markers: Int) {
   if found != markers {
     panic("{name}: expected {markers} markers, and found {found}")
   }
+
+  refuse(name, edit replay, body)
+}
+
+fn refuse(name: Str, edit replay: Replay, body: [u8]) {
+  started = Clock.monotonic()
+  _ = replay.reply_to(Request { method: "POST", url: "/", body }) catch e {
+    Console.print("{name}: refused in {Clock.monotonic() - started}")
+    :not_recorded(_, quoted) = e.problem else panic("{name}: {e}")
+    if quoted.size > 403 or not quoted.ends_with("...") or quoted.contains("8f3a") {
+      panic("{name}: {e}")
+    }
+
+    return
+  }
+
+  panic("{name}: it was answered")
 }
 
 fn main() {
