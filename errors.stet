@@ -36,13 +36,18 @@ pub FixtureError is Shown {
 spec fn FixtureError.is_printable(self, scrubber: Scrubber) -> Bool {
   is_printable(@file, scrubber) and match @problem {
     :damaged(why) => is_printable(why, scrubber)
-    :not_recorded(request, body) => is_printable(request, scrubber) and is_printable(body, scrubber)
+    :not_recorded(request, body) => is_printable(request, scrubber)
+      and (is_printable(body, scrubber) or body == "(withheld, since it's compressed)")
     :leak(_) | :compressed_body | :bad_name | :folder(_) | :no_answer => true
   }
 }
 
 spec fn is_printable(text: [u8], scrubber: Scrubber) -> Bool {
-  scrubber.is_clean(text) or any label: Label {
+  scrubber.is_clean(text) or is_withheld(text, scrubber)
+}
+
+spec fn is_withheld(text: [u8], scrubber: Scrubber) -> Bool {
+  any label: Label {
     scrubber.has_label(label) and text == "(withheld, since it has the value of " + label + ")"
   }
 }
@@ -61,6 +66,9 @@ fn printable(text: Str, scrubber: Scrubber, sites: [Site] = []) -> Text {
 // The whole body is scrubbed before it's cut or escaped, since either could hide a credential from
 // the search.
 fn printable_body(request: Request, scrubber: Scrubber) -> Text {
+  claim is_printable(result, scrubber) or result == "(withheld, since it's compressed)"
+  claim excerpt.has_no_control(result) and (result.size <= 403 or is_withheld(result, scrubber))
+
   // No search sees into a compressed body, but whoever reads the log could unpack its quote.
   if not scrubber.has_nothing_to_hide()
       and compression.has_compressed_body(request.headers, request.body) {
