@@ -77,3 +77,85 @@ Each follows from a rule or a gap that's written down, and could still hurt a us
   with `"id":__SCRUBBED_otp__`, which the client can't parse in a replay.
 - **A very short value makes saves fail by chance.** With `123` registered, as a card's code might
   be, 17 of 40 binary replies of 100 KB were refused, though scrubbing found nothing in them.
+
+## 2027-01-07, of 401ff9f
+The code is the same as above, so those four bugs are still open. I looked elsewhere, through a
+caller of its own on the real disk:
+- 12,000 drawn values with punctuation at each end, in JSON that holds JSON, HTML, a URL or prose.
+  Each result was compared with the same document built around the marker. That found bug 2.
+- 8,000 drawn recordings under one to three encodings, replayed with a stand-in of any size. Those
+  that I read among the misses were bug 2, or base64 with more after the value, as README.md warns.
+- 15,000 recordings of junk, with up to five places each, saved and replayed. None panicked or hung.
+- Fixtures with CR LF, a byte-order mark, a repeated key, a merge conflict or deep nesting. Each
+  loaded, or was refused with a true reason.
+- A write that fails partway, and links that stay inside the folder. The old fixture was kept.
+- Seven kinds of 16 MiB body, with a short password and a Latin-1 one. None took over 12 s.
+- 300,000 exchanges, 2 million headers, and 24 bodies of 16 MiB in one fixture. Each was replayed.
+
+### Bugs, worst first
+**1. A parameter in a fragment is saved in the clear, if the path before its `?` has a `=`.**
+- Input: name `:parameter("code")` as `code`. Capture a reply with the header
+  `location: /app#/invite/YW5uQHguaW8=?code=SplxlOBeZQQ`, and then a request to `/use/SplxlOBeZQQ`.
+  Save.
+- Right: `__SCRUBBED_code__` in both. README.md says that a parameter is seen in the fragment of a
+  `location`, and NOTES.md that in such a fragment "the parameters begin after the `?`". This isn't
+  in README.md's list of what's saved in the clear.
+- Seen: the save succeeds, with `SplxlOBeZQQ` in both. A replay's error quotes it from that URL too.
+  Without the base64's `=`, both get the marker. `#/cb;lang=en?code=…` is missed in the same way.
+
+**2. A password that ends in a backslash breaks JSON, where an escaped quote follows it.**
+- Input: register the nine bytes `hunter22\` as `pw`. Capture a POST and its reply, with these
+  bodies, which are valid JSON. Save, and replay the POST with the stand-in `stand-in`.
+  ```
+  {"vars":"{\"pw\":\"hunter22\\\\\",\"n\":1}"}
+  {"error":"bad password \"hunter22\\\""}
+  ```
+- Right: each marker is still followed by `\"`, and the replay gives the reply, as it does for
+  `hunter22!`. That last backslash belongs to the quote, and README.md says that "nothing else is
+  replaced".
+- Seen: the save succeeds, but neither body is JSON any more. The replay fails with `it has no
+  unused reply`. The reply is broken in the same way if the password was found at a place.
+  ```
+  {"vars":"{\"pw\":\"__SCRUBBED_pw__",\"n\":1}"}
+  {"error":"bad password \"__SCRUBBED_pw__""}
+  ```
+
+**3. A save is far slower than README.md says if the cookies are long.** This adds to bug 3 above.
+- Input: name `:cookie("sid")`, and register one password. Capture 1,000 exchanges with bodies such
+  as `{"page":1}`, that each renew a cookie of 750 random bytes in percent-encoded base64, as an
+  encrypted session is. Save.
+- Right: a few seconds. README.md gives two to four for "1,000 small exchanges" with such escapes,
+  and says that the time grows with the number of spellings times the size.
+- Seen: 14 s, against 1.5 s for cookies of 24 bytes, though both files are 495 KB. With eight
+  ordinary headers on each request and reply it's 39 s, for a file of 2 MB.
+- Likewise, with a value of 1 MB at a place, 8 MiB of JSON with escapes takes 0.4 s if the
+  registered password is `password1`, and 10 s if it's `pässword1`.
+
+### For the owner to decide
+These aren't in the list above. Each follows from what's written down, and I saw them all.
+- **A replay can give one user another's reply, with no warning.** Register two passwords as `alice`
+  and `bob`, and record a sign-in for each. With stand-ins, Bob's request gets Bob's reply. Name the
+  `password` parameter too, and it gets Alice's if it's sent first, though the fixture has both
+  markers. Requests that differ only in their `authorization`, or in a page token at a place, are
+  mixed up in the same way.
+- **Naming `authorization` doesn't protect the password in a Basic header.** Only its base64 is
+  sought. After `Basic` and the base64 of `client:s3cr3tS3cr3t`, a reply with that very text is
+  saved as it is. So is the URL `https://ann:hunter22@x/`, and a replay's error quotes such a URL.
+- **A password at a place isn't sought elsewhere if its form is in Latin-1.** After
+  `password=p%E4ssword123`, both `pässword123` and the same `p%E4ssword123` are saved elsewhere.
+- **A service's own change to a value hides it.** If `ab+cd/efgh12==` is registered and sent
+  unescaped in a query, its echo `ab cd/efgh12==` is saved. So is `correct horse!`, after the named
+  cookie `k=[REDACTED]`.
+- **More places that aren't seen, and that README.md's list omits:** `#/cb#code=…`, `#/code=…`,
+  `cookie: a=1, sid=…`, a second `set-cookie` that's joined by a line feed, and a form that begins
+  with a byte-order mark or whose `content-type` is empty. `set-cookie: sid="abc;DEF123456"` gets a
+  marker, but keeps `;DEF123456"`.
+- **A digest of the unscrubbed body is saved.** `content-md5` stays as it was, so anyone can test
+  guesses of a password against it, and a client that checks it in a replay will refuse the body.
+- **A marker breaks a body that holds its own lengths.** The protobuf bytes `0a 08`, `hunter22`,
+  `10 01` are saved with the 8 still before a marker of 15 bytes.
+- **A real credential that's an ordinary word spoils a replay.** With the password `admin`,
+  `/admin/login` is saved as `/__SCRUBBED_pw__/login`, which no other stand-in matches. README.md
+  speaks only of a stand-in that's an ordinary word.
+- **A stand-in under three bytes isn't matched inside base64,** as with `pw` in the base64 of
+  `ann:pw`. README.md's rules for stand-ins don't say so.
