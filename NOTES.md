@@ -1,8 +1,6 @@
 # Notes
 ## Open questions
-- **Should a replay's error quote a compressed body?** Its escaped bytes could be unpacked from a
-  log, credentials and all, and rule 8 outranks the quote. So a body that a save would refuse as
-  compressed is withheld, unless the scrubber has no credential and no place.
+None.
 
 ## Rules that must always hold
 1. No credential that I registered reaches the disk: not raw, not in base64, not percent-encoded,
