@@ -192,6 +192,34 @@ test "a parameter is found in a form and in a redirect, and its decoded value is
   ]
 }
 
+const form_type: Headers = [("content-type", "application/x-www-form-urlencoded")]
+
+test "the last value of a form that ends in a line feed is sought without it" {
+  captured = [
+    received(form_type, "access_token=[REDACTED]\n"),
+    sent("/", [("authorization", "Bearer [REDACTED]")]),
+  ]
+  expect saved(captured, with_places([("tok", :parameter("access_token"))])) == [
+    received(form_type, "access_token=[REDACTED]\n"),
+    sent("/", [("authorization", "Bearer [REDACTED]")]),
+  ]
+}
+
+fn naming_code() -> Scrubber { with_places([("code", :parameter("code"))]) }
+
+fn saved_body(body: Str) -> Text {
+  saved([sent("/", [], body)], naming_code())[0].request.body.utf8_lossy()
+}
+
+// The white space that ends a form stays, and any other is part of a value.
+test saved_body {
+  "a=1&code=abc\r\n"     => "a=1&code=__SCRUBBED_code__\r\n"
+  "a=2&code=\n"          => "a=2&code=\n"
+  "a=3&code=abc%0A"      => "a=3&code=__SCRUBBED_code__"
+  "code=a\n&code= b+ \t" => "code=__SCRUBBED_code__&code=__SCRUBBED_code__ \t"
+  "code=a\u{c}\n"        => "code=__SCRUBBED_code__\n"
+}
+
 test "a parameter that's short once it's decoded, or isn't text, isn't sought elsewhere" {
   value = each("%61%62%63", "%FFabcdefgh")
   expect saved([sent("/{value}?code={value}", [], "code={value}")], with_places([

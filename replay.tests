@@ -250,6 +250,12 @@ test "a body's parameters match only if it's a form" {
   expect replay.answer(post("state=a", plain)) == "0"
 }
 
+test "the white space that ends a form is compared like the rest of it" {
+  var replay = replay_with_places([post("a=1&state=abc\r\n")])
+  expect replay.answer(post(each("a=1&state=xyz", "a=1&state=xyz\n"))) == "POST /"
+  expect replay.answer(post("a=1&state=xyz\r\n")) == "0"
+}
+
 test "a stand-in is still matched beside a place, in its name, or across its end" {
   stand_in = each("stand-in", "s&b", "e=")
   var replay = replay_with_places(
