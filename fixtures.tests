@@ -412,32 +412,51 @@ test "however places overlap, the order of naming and a second save change nothi
   }
 }
 
-type Spot = header | bearer | cookie | set_cookie | query | location | form | field | elsewhere
+type Spot =
+  | header
+  | bearer
+  | cookie
+  | set_cookie
+  | query
+  | location
+  | form
+  | form_end
+  | field
+  | elsewhere
+
+type Blank = Int where 0 <= it < 4
+type Blanks = List<Blank> where it.size <= 3
+
+// What's drawn to stand around a value, wherever it's no part of one.
+data Around { blanks: Blanks }
 
 // Returns an exchange that has `value` at this spot, as a client or a service would write it there.
-fn Spot.holding(self, value: Str) -> Exchange {
+fn Spot.holding(self, value: Str, around: Around) -> Exchange {
   escaped = value.bytes.percent_encode(space_is_plus: true)
+  gap = around.blanks.map(at => [" ", "\t", "\r", "\n"][at]).join("")
   match self {
-    :header => received([("X-Key", " {value} ")])
-    :bearer => sent("/", [("Authorization", "Bearer {value}")])
-    :cookie => sent("/", [("Cookie", "a=1; sid={value}; b=2")])
-    :set_cookie => received([("Set-Cookie", "sid=\"{value}\"; Path=/")])
+    :header => received([("X-Key", "{gap}{value}{gap}")])
+    :bearer => sent("/", [("Authorization", "Bearer {gap}{value}{gap}")])
+    :cookie => sent("/", [("Cookie", "a=1; sid={gap}{value}{gap}; b=2")])
+    :set_cookie => received([("Set-Cookie", "sid=\"{value}\"{gap}; Path=/")])
     :query => sent("/?a=1&code={escaped}#b")
-    :location => received([("Location", "/?a=1#code={escaped}")])
-    :form => sent("/", [], "code={escaped}&a=1")
-    :field => received([], "[\{\"token\": {json.quote(value).replace("/", `\/`)}}]")
+    :location => received([("Location", "{gap}/?a=1#code={escaped}{gap}")])
+    :form => sent("/", [], "code={escaped}&a=1{gap}")
+    :form_end => received(form_type, "a=1&code={escaped}{gap}")
+    :field => received([], "[\{\"token\":{gap}{json.quote(value).replace("/", `\/`)}{gap}}]")
     :elsewhere => received([], "<{value}>")
   }
 }
 
 // The position of this spot's place in the test below.
 table place_index(spot: Spot) -> Int? {
-  :header                      => 0
-  :bearer                      => 1
-  :cookie or :set_cookie       => 2
-  :query or :location or :form => 3
-  :field                       => 4
-  :elsewhere                   => none
+  :header                => 0
+  :bearer                => 1
+  :cookie or :set_cookie => 2
+  :query or :location    => 3
+  :form or :form_end     => 3
+  :field                 => 4
+  :elsewhere             => none
 }
 
 // None is part of another. Two have 7 and 8 bytes, and the last two are an empty one and a marker.
@@ -446,8 +465,9 @@ const issued: List<Text> = ["q/7", "r é/81", "s é/922", "t/k=3 & é", "__SCRUB
 type Issued = Int where 0 <= it < 6
 type Uses = List<(Spot, Issued)> where it.size <= 8
 
-test "a save agrees with the rules, wherever each value is" (
+test "a save agrees with the rules, wherever each value is and whatever is around it" (
   drawn: Uses,
+  around: Around,
   labels: [LabelIndex; 5],
   registered: Issued,
 ) {
@@ -479,8 +499,8 @@ test "a save agrees with the rules, wherever each value is" (
       found_under.sorted().first()
     }
 
-    spot.holding(label.map(name => marker(name)) else issued[at])
+    spot.holding(label.map(name => marker(name)) else issued[at], around)
   })
 
-  expect saved(steps.map(((spot, at)) => spot.holding(issued[at])), scrubber) == expected
+  expect saved(steps.map(((spot, at)) => spot.holding(issued[at], around)), scrubber) == expected
 }
