@@ -69,7 +69,8 @@ pub fn NamedPlace.sites(self, part: Part, bytes: [u8]) -> List<Site> {
     (:parameter(name), :url) => url_values(name, bytes, whole)
     (:parameter(name), :header(header)) if header.equals_no_case_ascii("location") =>
       url_values(name, bytes, whole.trimmed(bytes))
-    (:parameter(name), :body(true)) => parameter_values(name, bytes, whole)
+    (:parameter(name), :body(true)) =>
+      parameter_values(name, bytes, Span { start: 0, end: bytes.trim_end_chars(blanks).size })
     (:json_field(name), :body(_)) => field_values(name, bytes)
     else => []
   }
