@@ -220,6 +220,26 @@ test saved_body {
   "code=a\u{c}\n"        => "code=__SCRUBBED_code__\n"
 }
 
+test "a parameter after a fragment's ? is found, though a = comes before that" {
+  route = each("/invite/YW5uQHguaW8=", "/cb;lang=en")
+  captured = [received([("location", "/app#{route}?code=SplxlOBeZQQ")]), sent("/use/SplxlOBeZQQ")]
+  expect saved(captured, naming_code()) == [
+    received([("location", "/app#{route}?code=__SCRUBBED_code__")]),
+    sent("/use/__SCRUBBED_code__"),
+  ]
+}
+
+test "a value in a fragment is replaced whole, though it has the fragment's ? in it" {
+  expect saved([sent("/app#code=ab?cd&next=/a?b=1")], naming_code())
+    == [sent("/app#code=__SCRUBBED_code__&next=/a?b=1")]
+
+  // Here one value is inside another, and both are sought.
+  expect saved(
+    [sent("/#code=a?code=SplxlOBeZQQ", [], "a?code=SplxlOBeZQQ SplxlOBeZQQ")],
+    naming_code(),
+  ) == [sent("/#code=__SCRUBBED_code__", [], "__SCRUBBED_code__ __SCRUBBED_code__")]
+}
+
 test "a parameter that's short once it's decoded, or isn't text, isn't sought elsewhere" {
   value = each("%61%62%63", "%FFabcdefgh")
   expect saved([sent("/{value}?code={value}", [], "code={value}")], with_places([

@@ -256,6 +256,12 @@ test "the white space that ends a form is compared like the rest of it" {
   expect replay.answer(post("a=1&state=xyz\r\n")) == "0"
 }
 
+test "a parameter after a fragment's ? is matched, and isn't quoted" {
+  var replay = replay_with_places([get("/#/YQ==?state=r4nd0m-one")])
+  expect replay.answer(get("/#/YQ==?state=x")) == "0"
+  expect replay.answer(get("/#/YQ==?state=x")) == "GET /#/YQ==?state=__SCRUBBED_state__"
+}
+
 test "a stand-in is still matched beside a place, in its name, or across its end" {
   stand_in = each("stand-in", "s&b", "e=")
   var replay = replay_with_places(
