@@ -439,6 +439,7 @@ type Spot =
   | set_cookie
   | query
   | location
+  | routed
   | form
   | form_end
   | field
@@ -447,13 +448,20 @@ type Spot =
 type Blank = Int where 0 <= it < 4
 type Blanks = List<Blank> where it.size <= 3
 
+// These make any path that a page's router might put before its ?.
+const route_pieces: List<Text> = ["/", "cb", "=", ";", "&", "#", "%3F", "+", "é"]
+
+type RoutePiece = Int where 0 <= it < 9
+type Route = List<RoutePiece> where it.size <= 6
+
 // What's drawn to stand around a value, wherever it's no part of one.
-data Around { blanks: Blanks }
+data Around { blanks: Blanks, route: Route }
 
 // Returns an exchange that has `value` at this spot, as a client or a service would write it there.
 fn Spot.holding(self, value: Str, around: Around) -> Exchange {
   escaped = value.bytes.percent_encode(space_is_plus: true)
   gap = around.blanks.map(at => [" ", "\t", "\r", "\n"][at]).join("")
+  route = around.route.map(at => copy route_pieces[at]).join("")
   match self {
     :header => received([("X-Key", "{gap}{value}{gap}")])
     :bearer => sent("/", [("Authorization", "Bearer {gap}{value}{gap}")])
@@ -461,6 +469,7 @@ fn Spot.holding(self, value: Str, around: Around) -> Exchange {
     :set_cookie => received([("Set-Cookie", "sid=\"{value}\"{gap}; Path=/")])
     :query => sent("/?a=1&code={escaped}#b")
     :location => received([("Location", "{gap}/?a=1#code={escaped}{gap}")])
+    :routed => sent("/app#{route}?code={escaped}&next=/a?b=1")
     :form => sent("/", [], "code={escaped}&a=1{gap}")
     :form_end => received(form_type, "a=1&code={escaped}{gap}")
     :field => received([], "[\{\"token\":{gap}{json.quote(value).replace("/", `\/`)}{gap}}]")
@@ -470,13 +479,13 @@ fn Spot.holding(self, value: Str, around: Around) -> Exchange {
 
 // The position of this spot's place in the test below.
 table place_index(spot: Spot) -> Int? {
-  :header                => 0
-  :bearer                => 1
-  :cookie or :set_cookie => 2
-  :query or :location    => 3
-  :form or :form_end     => 3
-  :field                 => 4
-  :elsewhere             => none
+  :header                        => 0
+  :bearer                        => 1
+  :cookie or :set_cookie         => 2
+  :query or :location or :routed => 3
+  :form or :form_end             => 3
+  :field                         => 4
+  :elsewhere                     => none
 }
 
 // None is part of another. Two have 7 and 8 bytes, and the last two are an empty one and a marker.
