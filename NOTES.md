@@ -31,7 +31,8 @@ None.
 - A value "isn't text" if it doesn't decode to UTF-8, as with `%FF` or half a surrogate pair.
 - A scheme is a first word that's an HTTP token. So `key=a, sig=b` has none, and is all value.
 - A JSON number may have leading zeros, as a one-time code does.
-- In a fragment such as `#/callback?code=1`, the parameters begin after the `?`.
+- What follows a fragment's first `?` is read as parameters. So is the whole fragment, unless that
+  `?` comes before its first `=`. So `#code=a?code=b` has the values `a?code=b` and `b`.
 - A marker in a text replaces whole characters, even if Latin-1 was found in only a part of one.
 - If scrubbing changes a body's size, its `content-length` header is changed to match, unless that
   header is itself a named place.

@@ -129,11 +129,19 @@ fn cookie_values(name: Str, bytes: [u8], pairs: Span) -> List<Span> {
 fn url_values(name: Str, bytes: [u8], url: Span) -> List<Span> {
   hash = url.start + url.of(bytes).find_or_end('#')
   query = Span { ..url, end: hash }.after('?', bytes)
-  var fragment = url.after('#', bytes)
+  parameter_values(name, bytes, query) + fragment_values(name, bytes, url.after('#', bytes))
+}
 
-  // A page's router puts a path first, as in #/callback?code=1.
-  if fragment.of(bytes).cut('=').0.has('?') { fragment = fragment.after('?', bytes) }
-  parameter_values(name, bytes, query) + parameter_values(name, bytes, fragment)
+// A page's router puts a path first, as in #/callback?code=1. If a = comes before the ?, that could
+// be a path or else parameters, one of which has the ? in it, so it's read both ways.
+fn fragment_values(name: Str, bytes: [u8], fragment: Span) -> List<Span> {
+  routed = fragment.after('?', bytes)
+  values = parameter_values(name, bytes, routed)
+  if fragment.of(bytes).cut('=').0.has('?') { return values }
+
+  // From the next & on, the two readings are the same.
+  leading = Span { ..fragment, end: routed.start + routed.of(bytes).find_or_end('&') }
+  parameter_values(name, bytes, leading) + values
 }
 
 fn parameter_values(name: Str, bytes: [u8], pairs: Span) -> List<Span> {

@@ -46,7 +46,8 @@ test in_url {
   "code", "/?zipcode=a&Code=b&code2=c&x=code=d" => "/?zipcode=a&Code=b&code2=c&x=code=d"
   "code", "/?code&code=&&#"                     => "/?code&code=&&#"
   "code", "/?code=a?b#code=c?d#e"               => "/?code=<a?b>#code=<c?d#e>"
-  "code", "/?next=/a?code=b#next=/a?code=c"     => "/?next=/a?code=b#next=/a?code=c"
+  "code", "/?next=/a?code=b#next=/a?code=c"     => "/?next=/a?code=b#next=/a?code=<c>"
+  "code", "/#code=a&x=?code=b&code=c&y=?code=d" => "/#code=<a>&x=?code=<b>&code=<c>&y=?code=d"
   "code", "/#/callback?code=a"                  => "/#/callback?code=<a>"
   "code", "/?c%6fde=a+b%2B%c3%A9%4&code=%FF"    => "/?c%6fde=<a b+é%4>&code=<not text>"
   "a [b]", "/?a+%5Bb%5D=c&a%20[b]=d"            => "/?a+%5Bb%5D=<c>&a%20[b]=<d>"

@@ -18,7 +18,12 @@ fn RequestKey.of(request: Request, scrubber: Scrubber) -> RequestKey fails Leak 
 
 // Scrubs `bytes`, and gives each value at a place that place's own marker, so that all are alike.
 fn comparable(part: Part, bytes: [u8], scrubber: Scrubber) -> List<u8> fails Leak {
-  scrubbed = scrubber.scrub_at(bytes, scrubber.sites(part, bytes))
+  var scrubbed = scrubber.scrub_at(bytes, scrubber.sites(part, bytes))
+
+  // As in a save, a marker that takes a delimiter with it can make a new place.
+  while not scrubber.exposed(part, scrubbed).is_empty() {
+    scrubbed = scrubber.scrub_at(scrubbed, scrubber.sites(part, scrubbed))
+  }
 
   // A stand-in that runs past the end of a place has left its own marker there.
   sites = scrubber.sites(part, scrubbed)

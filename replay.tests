@@ -262,6 +262,12 @@ test "a parameter after a fragment's ? is matched, and isn't quoted" {
   expect replay.answer(get("/#/YQ==?state=x")) == "GET /#/YQ==?state=__SCRUBBED_state__"
 }
 
+test "a request is matched though each marker in its fragment makes a new place" {
+  request = get("/#state=a?b&m=?state=c?d&n=?state=e")
+  var replay = replay_with_places([request])
+  expect replay.answer(request) == "0"
+}
+
 test "a stand-in is still matched beside a place, in its name, or across its end" {
   stand_in = each("stand-in", "s&b", "e=")
   var replay = replay_with_places(
