@@ -240,6 +240,20 @@ test "a value in a fragment is replaced whole, though it has the fragment's ? in
   ) == [sent("/#code=__SCRUBBED_code__", [], "__SCRUBBED_code__ __SCRUBBED_code__")]
 }
 
+test "JSON or markup with no content-type isn't read as a form" {
+  body = each(`{"next":"/cb?s=1&code=*","total":6}`, "\n" + `<a href="/cb?s=1&code=*">go</a>`)
+  reply = received([], body.replace("*", "SplxlOBeZQQ"))
+  expect saved([reply], naming_code()) == [reply]
+  expect saved([reply, sent("/cb?code=SplxlOBeZQQ")], naming_code())
+    == [received([], body.replace("*", marker("code"))), sent("/cb?code=__SCRUBBED_code__")]
+}
+
+test "a content-type decides whether a body is a form, however it begins" {
+  expect saved_body("[a]=1&code=xyz") == "[a]=1&code=xyz"
+  expect saved([sent("/", form_type, "[a]=1&code=xyz")], naming_code())
+    == [sent("/", form_type, "[a]=1&code=__SCRUBBED_code__")]
+}
+
 test "a parameter that's short once it's decoded, or isn't text, isn't sought elsewhere" {
   value = each("%61%62%63", "%FFabcdefgh")
   expect saved([sent("/{value}?code={value}", [], "code={value}")], with_places([

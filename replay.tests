@@ -268,6 +268,13 @@ test "a request is matched though each marker in its fragment makes a new place"
   expect replay.answer(request) == "0"
 }
 
+test "JSON with no content-type is compared to its end" {
+  first = post(`{"u":"/cb?s=1&state=a","item":1}`)
+  second = post(`{"u":"/cb?s=1&state=a","item":2}`)
+  var replay = replay_with_places([first, second])
+  expect replay.answer(second) == "1" and replay.answer(first) == "0"
+}
+
 test "a stand-in is still matched beside a place, in its name, or across its end" {
   stand_in = each("stand-in", "s&b", "e=")
   var replay = replay_with_places(
