@@ -457,10 +457,13 @@ type Spot =
   | form
   | form_end
   | field
+  | link
   | elsewhere
 
 type Blank = Int where 0 <= it < 4
 type Blanks = List<Blank> where it.size <= 3
+
+fn white_space(blanks: Blanks) -> Text { blanks.map(at => [" ", "\t", "\r", "\n"][at]).join("") }
 
 // These make any path that a page's router might put before its ?.
 const route_pieces: List<Text> = ["/", "cb", "=", ";", "&", "#", "%3F", "+", "é"]
@@ -474,7 +477,7 @@ data Around { blanks: Blanks, route: Route }
 // Returns an exchange that has `value` at this spot, as a client or a service would write it there.
 fn Spot.holding(self, value: Str, around: Around) -> Exchange {
   escaped = value.bytes.percent_encode(space_is_plus: true)
-  gap = around.blanks.map(at => [" ", "\t", "\r", "\n"][at]).join("")
+  gap = white_space(around.blanks)
   route = around.route.map(at => copy route_pieces[at]).join("")
   match self {
     :header => received([("X-Key", "{gap}{value}{gap}")])
@@ -487,6 +490,7 @@ fn Spot.holding(self, value: Str, around: Around) -> Exchange {
     :form => sent("/", [], "code={escaped}&a=1{gap}")
     :form_end => received(form_type, "a=1&code={escaped}{gap}")
     :field => received([], "[\{\"token\":{gap}{json.quote(value).replace("/", `\/`)}{gap}}]")
+    :link => received([], "{gap}\{\"next\":\"/cb?a=1&code={escaped}\",\"n\":6}")
     :elsewhere => received([], "<{value}>")
   }
 }
@@ -499,7 +503,7 @@ table place_index(spot: Spot) -> Int? {
   :query or :location or :routed => 3
   :form or :form_end             => 3
   :field                         => 4
-  :elsewhere                     => none
+  :link or :elsewhere            => none
 }
 
 // None is part of another. Two have 7 and 8 bytes, and the last two are an empty one and a marker.
@@ -507,6 +511,31 @@ const issued: List<Text> = ["q/7", "r é/81", "s é/922", "t/k=3 & é", "__SCRUB
 
 type Issued = Int where 0 <= it < 6
 type Uses = List<(Spot, Issued)> where it.size <= 8
+
+test "a body with no content-type is saved as a form, unless it begins as JSON or markup" (
+  blanks: Blanks,
+  other: Char,
+  start: Jumble,
+  rest: Jumble,
+) {
+  first = each('{', '[', '<', '"', '\u{c}', '\u{feff}', other)
+  body = "{white_space(blanks)}{first}x{joined(start)}&k=q7{joined(rest)}"
+  headers: Headers = if first is '{' | '[' | '<' {
+    [("content-type", "application/json")]
+  } else {
+    form_type
+  }
+
+  scrubber = with_places([("a", :parameter("k")), ("b", :json_field("k"))])
+
+  // A marker and what's beside it can spell a value, and then both have to refuse.
+  bodies = [Headers(), headers].map(given => {
+    file_of([sent("/", given, body)], scrubber)
+      .map(file => fixture_file.decode(file)[0].request.body)
+  })
+
+  expect bodies[0] == bodies[1]
+}
 
 test "a save agrees with the rules, wherever each value is and whatever is around it" (
   drawn: Uses,
