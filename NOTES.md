@@ -40,7 +40,8 @@ None.
 - Saving replaces the whole fixture, and creates the fixture folder if it's missing.
 - In a replay, recorded requests that differ only in having a stand-in or its marker count as the
   same request, and are answered in the order that they were recorded.
-- In a replay, each request's own `content-type` says whether its body has parameters.
+- In a replay, each request's own `content-type`, or else the start of its body, says whether that
+  body has parameters.
 - A replay's error also hides the request's values of 8 bytes or more wherever else it quotes them.
 - That error scrubs the whole body before it cuts it, so the 100 bytes are those of the scrubbed
   body, and the cut can fall inside a marker.

@@ -75,7 +75,7 @@ fn printable_body(request: Request, scrubber: Scrubber) -> Text {
     return "(withheld, since it's compressed)"
   }
 
-  sites = scrubber.to_mark(Part.of_body(request.headers), request.body)
+  sites = scrubber.to_mark(Part.of_body(request.headers, request.body), request.body)
   scrubbed = scrubber.scrub_at(request.body, sites) catch leak { return withheld(leak) }
   quoted = excerpt.of(scrubbed)
 

@@ -24,14 +24,16 @@ pub data NamedPlace { label: Label, place: Place }
 // Which part of a request or a reply a text is.
 pub type Part = url | header(name: Str) | body(is_form: Bool)
 
-// A body with no content-type is read as a form too.
-pub fn Part.of_body(headers: [(Text, Text)]) -> Part {
+// A body with no content-type is read as a form too, unless it begins as JSON or markup does.
+pub fn Part.of_body(headers: [(Text, Text)], body: [u8]) -> Part {
   types = headers.filter(((name, _)) => name.equals_no_case_ascii("content-type"))
-  :body(
-    types.is_empty() or types.any(((_, value)) => {
-      value.cut(';').0.trim().equals_no_case_ascii("application/x-www-form-urlencoded")
-    })
-  )
+  if types.is_empty() {
+    return :body(body.trim_start_chars(blanks).first() is not some('{' | '[' | '<'))
+  }
+
+  :body(types.any(((_, value)) => {
+    value.cut(';').0.trim().equals_no_case_ascii("application/x-www-form-urlencoded")
+  }))
 }
 
 // One occurrence of a named place. The bytes from `start` up to `end` spell its value, and `text`

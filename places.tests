@@ -60,7 +60,7 @@ test "the only header with parameters is location" {
 }
 
 fn in_body(headers: [(Text, Text)]) -> Text {
-  shown(:parameter("code"), Part.of_body(headers), "code=a#b")
+  shown(:parameter("code"), Part.of_body(headers, "code=a#b"), "code=a#b")
 }
 
 test in_body {

@@ -11,22 +11,22 @@ data RequestKey { method: Text, url: List<u8>, body: List<u8> }
 fn RequestKey.of(request: Request, scrubber: Scrubber) -> RequestKey fails Leak {
   RequestKey {
     method: scrubber.scrub(request.method),
-    url: comparable(:url, request.url, scrubber),
-    body: comparable(Part.of_body(request.headers), request.body, scrubber),
+    url: comparable(request.url, _ => :url, scrubber),
+    body: comparable(request.body, body => Part.of_body(request.headers, body), scrubber),
   }
 }
 
 // Scrubs `bytes`, and gives each value at a place that place's own marker, so that all are alike.
-fn comparable(part: Part, bytes: [u8], scrubber: Scrubber) -> List<u8> fails Leak {
-  var scrubbed = scrubber.scrub_at(bytes, scrubber.sites(part, bytes))
+fn comparable(bytes: [u8], part_of: fn([u8]) -> Part, scrubber: Scrubber) -> List<u8> fails Leak {
+  var scrubbed = scrubber.scrub_at(bytes, scrubber.sites(part_of(bytes), bytes))
 
-  // As in a save, a marker that takes a delimiter with it can make a new place.
-  while not scrubber.exposed(part, scrubbed).is_empty() {
-    scrubbed = scrubber.scrub_at(scrubbed, scrubber.sites(part, scrubbed))
+  // As in a save, a marker can make a new place, if it takes a delimiter or a body's first byte.
+  while not scrubber.exposed(part_of(scrubbed), scrubbed).is_empty() {
+    scrubbed = scrubber.scrub_at(scrubbed, scrubber.sites(part_of(scrubbed), scrubbed))
   }
 
   // A stand-in that runs past the end of a place has left its own marker there.
-  sites = scrubber.sites(part, scrubbed)
+  sites = scrubber.sites(part_of(scrubbed), scrubbed)
   if sites.is_empty() { scrubbed } else { scrubber.scrub_at(scrubbed, sites) }
 }
 

@@ -275,6 +275,12 @@ test "JSON with no content-type is compared to its end" {
   expect replay.answer(second) == "1" and replay.answer(first) == "0"
 }
 
+test "a form that begins with a stand-in is matched, though that begins as JSON does" {
+  real = each("real-key", "[real]")
+  var replay = replay_with_places([post("{real}&state=a")], [("key", real)], [("key", "[fake]")])
+  expect replay.answer(post("[fake]&state=b")) == "0"
+}
+
 test "a stand-in is still matched beside a place, in its name, or across its end" {
   stand_in = each("stand-in", "s&b", "e=")
   var replay = replay_with_places(
