@@ -331,6 +331,12 @@ test "a value under several labels takes the first, unless it's registered" {
   ]
 }
 
+test "a value at a place that ends in a backslash leaves the escaped quote after it" {
+  captured = [sent("/", [], `{"pw":"hunter22\\"}`), received([], `["bad \"hunter22\\\""]`)]
+  expect saved(captured, with_places([("pw", :json_field("pw"))]))
+    == [sent("/", [], `{"pw":"__SCRUBBED_pw__"}`), received([], `["bad \"__SCRUBBED_pw__\""]`)]
+}
+
 test "a field is found in a body that isn't text, even if its value isn't" {
   value = concat(["p", [0xe4], "ssword1"])
   expect saved([sent("/", [], concat([value, `"pw":"`, value, `"`]))], with_places([

@@ -173,6 +173,22 @@ test "a password in Latin-1 isn't saved, and its stand-in is matched" {
   }
 }
 
+test "a password that ends in a backslash leaves JSON whole, and its stand-in is matched" {
+  vars = `{"vars":"{\"pw\":\"*\",\"n\":1}"}`
+  var recorder = Recorder.new()
+  recorder.capture(post(vars.replace("*", `hunter22\\\\`)), Reply {
+    body: `{"error":"bad password \"hunter22\\\""}`.bytes,
+  })
+
+  recorder.save("a.json", scrubber_of([("pw", `hunter22\`)]))
+  expect fixture_file.decode(FixtureFolder.files["a.json"])[0].request
+    == post(vars.replace("*", marker("pw")))
+
+  var replay = Replay.load("a.json", scrubber_of([("pw", "stand-in")]))
+  expect replay.answer(post(vars.replace("*", "stand-in")))
+    == `{"error":"bad password \"__SCRUBBED_pw__\""}`
+}
+
 const named: List<(Text, Place)> = [
   ("state", :parameter("state")),
   ("otp", :json_field("otp")),
