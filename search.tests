@@ -107,6 +107,42 @@ test "a value is found under any three encodings, with text beside it in each" {
   }
 }
 
+// How a value's end can be mistaken for an escape, and what's escaped when it comes next.
+const endings: List<Text> = ["", `\`, `\\`, `\\\`, `\"\`, `"`, "%", "&", "/", "\n"]
+const neighbors: List<Text> = ["", `"`, "\n", "/", "<", "é", " "]
+
+// These leave a marker as it is. Some encoders of JSON escape more than they have to, and a browser
+// leaves the backslashes of a query alone.
+type Escaper = json | eager_json | hex_json | percent | browser | html
+
+fn Escaper.escape(self, text: Str) -> Text {
+  match self {
+    :json => json.quote(text)
+    :eager_json => json.quote(text).replace("/", `\/`).replace("<", `\u003c`).replace("é", `\u00e9`)
+    :hex_json => json.quote(text).replace(`\\`, `\u005c`)
+    :percent => Wrapper.percent.wrap(text)
+    :browser => Wrapper.percent.wrap(text).replace("%5C", `\`)
+    :html => Wrapper.html.wrap(text)
+  }
+}
+
+type Ending = Int where 0 <= it < 10
+type Neighbor = Int where 0 <= it < 7
+
+test "under any three escapings, a scrub is the same text built around the marker" (
+  ending: Ending,
+  layers: [(Neighbor, Neighbor); 3],
+) {
+  var text = "hunter22{endings[ending]}", expected = marker("key")
+  scrubber = scrubber_of([("key", text)])
+  for (before, after) in layers {
+    escaper = each(Escaper.all)
+    text = escaper.escape("{neighbors[before]}{text}{neighbors[after]}")
+    expected = escaper.escape("{neighbors[before]}{expected}{neighbors[after]}")
+    expect scrubber.scrub(text) == expected
+  }
+}
+
 type LineWidth = Int where 1 <= it <= 76
 type Blank = space | tab
 
