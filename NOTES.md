@@ -33,6 +33,9 @@ None.
 - A JSON number may have leading zeros, as a one-time code does.
 - What follows a fragment's first `?` is read as parameters. So is the whole fragment, unless that
   `?` comes before its first `=`. So `#code=a?code=b` has the values `a?code=b` and `b`.
+- If a value ends in a backslash, its marker takes as many as JSON's layers could have made of it,
+  and leaves one that begins the next escape. If the raw value is there only by way of that one, as
+  `pw\` is in `\"pw\"`, it goes too, since rule 1 outranks the JSON.
 - A marker in a text replaces whole characters, even if Latin-1 was found in only a part of one.
 - If scrubbing changes a body's size, its `content-length` header is changed to match, unless that
   header is itself a named place.

@@ -132,7 +132,41 @@ fn Search.find_in_stretch(self, stretch: [u8], layers: Layers) -> List<Occurrenc
     }
   }
 
-  found
+  without_overreach(found, stretch)
+}
+
+// A value that ends in a backslash can also be found with the backslash of the next escape: in a
+// stretch that's cut inside a \", or if the encodings are undone in the wrong order. This drops
+// such an occurrence, but never the shortest of those that begin at one place.
+fn without_overreach(take found: List<Occurrence>, text: [u8]) -> List<Occurrence> {
+  claim every one in result { (old found).has(one) }
+
+  if found.size < 2 or not text.has('\\') { return found }
+  var shortest = Map<(Size, Size), Occurrence>()
+  for one in found {
+    edit known = shortest.get_or_insert((one.credential, one.start), one)
+    if one.end < known.end { known = one }
+  }
+
+  found.filter(one => not overreaches(one, shortest[(one.credential, one.start)], text))
+}
+
+fn overreaches(one: Occurrence, shortest: Occurrence, text: [u8]) -> Bool {
+  extra = text[shortest.end..one.end]
+
+  // Each layer of JSON doubles the value's own backslashes.
+  if extra.ends_with(`\`) {
+    own = last_backslashes(shortest, text)
+    return every layers in 1..=max_layers { own + extra.size != own << layers }
+  }
+
+  // If those are written as %5C or the like, so is any that an inner layer added.
+  extra.starts_with(`\`) and not text[shortest.start..shortest.end].has('\\')
+}
+
+fn last_backslashes(one: Occurrence, text: [u8]) -> Int {
+  written = text[one.start..one.end]
+  written.size - written.trim_end_chars(`\`).size
 }
 
 fn Search.find_under(self, encoding: Encoding, piece: [u8], layers: Layers) -> List<Occurrence> {
@@ -143,7 +177,15 @@ fn Search.find_under(self, encoding: Encoding, piece: [u8], layers: Layers) -> L
   decoded = encoding.decode(piece)
   is_utf8 = layers.is_utf8 and decoded.utf8() is not none
   inner = @find(decoded, Layers { count: layers.count + 1, has_base64, is_utf8 })
-  if inner.is_empty() { [] } else { locate(inner, piece, encoding) }
+  if inner.is_empty() { return [] }
+
+  // A cover of them all would lose the shorter ones, which `without_overreach` needs.
+  var found = List<Occurrence>()
+  for _, alike in inner.group_by(one => last_backslashes(one, decoded)) {
+    found.append(locate(alike, piece, encoding))
+  }
+
+  found
 }
 
 fn Search.is_worth_decoding(self, piece: [u8], encoding: Encoding, layers: Layers) -> Bool {

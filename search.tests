@@ -25,6 +25,19 @@ test scrubbed {
   "a/b c", `"https:\/\/x.test\/?k=a\/b%20c"`     => `"https:\/\/x.test\/?k=#"`
 }
 
+// A value's last backslash, and the escape that follows it.
+test scrubbed {
+  `hunter22\`, `"\"hunter22\\\\\\\""`           => `"\"#\\\""`
+  `hunter22\`, `"?pw=hunter22%5C\u0026n=1"`     => `"?pw=#\u0026n=1"`
+  `hunter22\`, `\&quot;hunter22\\\&quot;`       => `\&quot;#\&quot;`
+  `hunter22\`, `hunter22%5C\u005c\"`            => `#\u005c\"`
+  `hunter22\`, `hunter22\u005c\u005c\u005c\%22` => `#\u005c\%22`
+  `hunter22\\`, `hunter22%5C%5C\\\"`            => `#\\\"`
+  // Where the value has no other last backslash, it takes that one.
+  `hunter22\`, `\"hunter22\"`                   => `\"#"`
+  `päss\`, `"p\u00e4ss\"`                       => `"#"`
+}
+
 // Base64 of something longer. A digit that has any of the value's bits is replaced.
 test scrubbed {
   "hunter22", "Basic YW46aHVudGVyMjI="      => "Basic YW46#"
@@ -107,7 +120,7 @@ test "a value is found under any three encodings, with text beside it in each" {
   }
 }
 
-// How a value's end can be mistaken for an escape, and what's escaped when it comes next.
+// What could be taken for part of an escape at either end of a value, and what's escaped beside it.
 const endings: List<Text> = ["", `\`, `\\`, `\\\`, `\"\`, `"`, "%", "&", "/", "\n"]
 const neighbors: List<Text> = ["", `"`, "\n", "/", "<", "é", " "]
 
@@ -130,10 +143,11 @@ type Ending = Int where 0 <= it < 10
 type Neighbor = Int where 0 <= it < 7
 
 test "under any three escapings, a scrub is the same text built around the marker" (
+  start: Ending,
   ending: Ending,
   layers: [(Neighbor, Neighbor); 3],
 ) {
-  var text = "hunter22{endings[ending]}", expected = marker("key")
+  var text = "{endings[start]}hunter22{endings[ending]}", expected = marker("key")
   scrubber = scrubber_of([("key", text)])
   for (before, after) in layers {
     escaper = each(Escaper.all)
