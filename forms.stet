@@ -37,12 +37,12 @@ pub fn Form.of(self, value: [u8]) -> List<u8> {
   }
 }
 
-// Whether this form of `value` counts wherever it occurs in `text`. Bytes that aren't UTF-8 can
+// Whether this form of `value` counts wherever it occurs in a text. Bytes that aren't UTF-8 can
 // still be a part of some, as the Latin-1 of © is of é. So they don't count in a text that's all
 // UTF-8, and their percent escapes are left to the search, which sees what those decode to.
-pub fn Form.counts_in(self, text: [u8], value: [u8]) -> Bool {
+pub fn Form.counts_in(self, is_text_utf8: Bool, value: [u8]) -> Bool {
   match self {
-    :raw => value.utf8() is not none or text.utf8() is none
+    :raw => value.utf8() is not none or not is_text_utf8
     :percent => value.utf8() is not none
     :base64 | :base64_unpadded | :base64_url | :base64_url_unpadded => true
   }

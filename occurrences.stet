@@ -24,26 +24,12 @@ pub spec fn covers_all(found: [Occurrence], text: [u8], spelling: [u8]) -> Bool 
   }
 }
 
-// Adds each place where `spelling` occurs in `text`, including places that overlap.
-pub fn add_all(edit found: List<Occurrence>, text: [u8], spelling: [u8], credential: Size) {
-  claim (old found).is_prefix_of(found)
-  claim covers_all(found, text, spelling)
-  claim if text.contains(spelling) { found.size > old found.size }
-  claim every one in found {
-    (old found).has(one) or one.credential == credential and spells(one, text, spelling)
-  }
-
-  var from = 0
-  while from <= text.size {
-    invariant every start in 0..from {
-      if appears_at(text, spelling, start) {
-        any one in found { one.start == start and one.end == start + spelling.size }
-      }
+// Whether every place where `spelling` occurs is one of `found`.
+pub spec fn has_all(found: [Occurrence], text: [u8], spelling: [u8]) -> Bool {
+  every start in 0..text.size {
+    if appears_at(text, spelling, start) {
+      any one in found { one.start == start and one.end == start + spelling.size }
     }
-
-    start = from + (text[from..].find_bytes(spelling) else break)
-    found.push(Occurrence { start, end: start + spelling.size, credential })
-    from = start + 1
   }
 }
 

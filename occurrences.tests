@@ -2,12 +2,6 @@ type Offset = Int where 0 <= it <= 12
 
 fn covers(found: [Occurrence], at: Int) -> Bool { found.any(one => one.start <= at < one.end) }
 
-test "occurrences that overlap are all found" {
-  var found = List<Occurrence>()
-  add_all(edit found, "ababa-aba", "aba", 7)
-  expect found.map(one => (one.start, one.end, one.credential)) == [(0, 3, 7), (2, 5, 7), (6, 9, 7)]
-}
-
 test "a cover is in order, misses no byte and has nothing spare" (spans: List<(Offset, Offset)>) {
   found = spans.map(((start, size)) => Occurrence { start, end: start + size + 1, credential: 0 })
   chosen = cover(found)

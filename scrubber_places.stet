@@ -69,10 +69,6 @@ internal fn Scrubber.to_mark(self, part: Part, bytes: [u8]) -> List<Site> {
   sites
 }
 
-fn Scrubber.label_of(self, value: [u8]) -> Label? {
-  @credentials.first_where(known => known.is_registered and known.value() == value)?.label
-}
-
 // Markers that run together, or have a value between them, would also read as one long label.
 fn holds_marker(site: Site) -> Bool {
   text = site.text else return false
@@ -104,6 +100,7 @@ internal fn Scrubber.with_values(self, sites: [Site]) -> Scrubber {
   var extended = Scrubber {
     credentials: @credentials.map(known => known.copied()),
     places: @places,
+    hidden: Hidden(copy @search()),
   }
 
   sorted = sites.sorted_by(site => site.label[..])

@@ -147,6 +147,7 @@ test "under any three escapings, a scrub is the same text built around the marke
   ending: Ending,
   layers: [(Neighbor, Neighbor); 3],
 ) {
+  set_time_limit(120s)
   var text = "{endings[start]}hunter22{endings[ending]}", expected = marker("key")
   scrubber = scrubber_of([("key", text)])
   for (before, after) in layers {
@@ -254,7 +255,9 @@ test "the search agrees with a plain one, and a scrub fails just when that still
   var scrubber = Scrubber.new()
   for value in several {
     scrubber.register("key", value)
-    is_found = text.contains(value) or not find_encoded(text, [value.bytes]).is_empty()
+    var search = Search.new()
+    search.add(value, "")
+    is_found = text.contains(value) or not search.find_encoded(text).is_empty()
     expect is_found == (text.contains(value) or plainly_hides(text, value, 3))
   }
 

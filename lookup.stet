@@ -1,0 +1,178 @@
+// Keeps each listed form of many values, so that one pass over a text finds them all.
+
+import ./forms { Form }
+import ./occurrences { Occurrence }
+import ./sieve { Candidate, Sieve }
+
+// This form of the value that has this index.
+data Source { form: Form, index: Size }
+
+data Match { start: Size, end: Size, source: Source }
+
+fn Match.occurrence(self) -> Occurrence {
+  Occurrence { start: @start, end: @end, credential: @source.index }
+}
+
+// The values are in the order that they were added. What's found of them is ordered by their ranks.
+pub type Lookup {
+  pub readonly values: List<List<u8>>,
+  ranks: List<Text>,
+  sources: Map<List<u8>, List<Source>>,
+  sieve: Sieve,
+}
+  claim every index, value in @values {
+    every form in Form.all {
+      is_listed(@sources, form.written(value), Source { form, index })
+    }
+  }
+
+  claim every written, sources in @sources {
+    @sieve.lets_through(written) and every source in sources {
+      @values.get(source.index) is some(value) and written == source.form.written(value)
+    }
+  }
+
+spec fn is_listed(sources: Map<List<u8>, List<Source>>, written: [u8], source: Source) -> Bool {
+  sources.get(written) is some(listed) and listed.has(source)
+}
+
+pub fn Lookup.new() -> Lookup {
+  claim result.values.is_empty()
+
+  Lookup { values: [], ranks: [], sources: Map(), sieve: Sieve.new() }
+}
+
+pub fn Lookup.add(edit self, value: [u8], rank: Str) {
+  require not value.is_empty()
+  claim @values == old @values + [value]
+
+  index = @values.size
+  @values.push(copy value)
+  @ranks.push(rank)
+  for done, form in Form.all {
+    invariant every earlier, other in old @values {
+      every each_form in Form.all {
+        is_listed(@sources, each_form.written(other), Source { form: each_form, index: earlier })
+      }
+    }
+
+    invariant every earlier in Form.all[..done] {
+      is_listed(@sources, earlier.written(value), Source { form: earlier, index })
+    }
+
+    invariant every written, sources in @sources {
+      @sieve.lets_through(written) and every source in sources {
+        @values.get(source.index) is some(other) and written == source.form.written(other)
+      }
+    }
+
+    written = form.of(value)
+    @sieve.add(written)
+    @sources.get_or_insert(written, []).push(Source { form, index })
+  }
+}
+
+// Returns the index of each value that's exactly this.
+pub fn Lookup.indexes_of(self, value: [u8]) -> List<Size> {
+  claim every index in result { @values.get(index) == value }
+  claim every index, other in @values {
+    if other == value { result.has(index) }
+  }
+
+  sources = @sources.get(value) else return []
+  sources.filter(source => source.form is :raw).map(source => source.index)
+}
+
+// Returns each place where a value is in a listed form that counts there, even where they overlap.
+pub fn Lookup.find_listed(self, text: [u8]) -> List<Occurrence> {
+  claim every one in result {
+    @values.get(one.credential) is some(value)
+      and any form in Form.all { occurrences.spells(one, text, form.written(value)) }
+  }
+
+  claim every value in @values {
+    every form in Form.all {
+      if form.counts_in(text.utf8() is not none, value) {
+        occurrences.has_all(result, text, form.written(value))
+      }
+    }
+  }
+
+  is_utf8 = text.utf8() is not none
+  counted =
+    @matches(text).filter(one => one.source.form.counts_in(is_utf8, @values[one.source.index]))
+  prove every index, value in @values {
+    every form in Form.all {
+      if form.counts_in(is_utf8, value) {
+        has_each(counted, text, form.written(value), Source { form, index })
+      }
+    }
+  }
+
+  counted.map(one => one.occurrence())
+}
+
+// Returns each place where a value is as it stands.
+pub fn Lookup.find_raw(self, text: [u8]) -> List<Occurrence> {
+  claim every one in result {
+    @values.get(one.credential) is some(value) and text.contains(value)
+  }
+
+  @matches(text).filter(one => one.source.form is :raw).map(one => one.occurrence())
+}
+
+fn Lookup.matches(self, text: [u8]) -> List<Match> {
+  claim every one in result { @is_true(one, text) }
+  claim every index, value in @values {
+    every form in Form.all {
+      has_each(result, text, form.written(value), Source { form, index })
+    }
+  }
+
+  candidates = @sieve.candidates(text)
+  var matches = candidates.flat_map(candidate => @matches_at(candidate, text))
+  prove every index, value in @values {
+    every form in Form.all {
+      has_each(matches, text, form.written(value), Source { form, index })
+    }
+  } by {
+    spec written = form.written(value)
+    prove is_listed(@sources, written, Source { form, index }) and @sieve.lets_through(written)
+    prove every start in 0..text.size {
+      if appears_at(text, written, start) {
+        matches.has(Match { start, end: start + written.size, source: Source { form, index } })
+      }
+    } by {
+      spec end = start + written.size
+      prove text[start..end] == written
+      prove candidates.has(Candidate { start, end })
+      prove @matches_at(Candidate { start, end }, text)
+        .has(Match { start, end, source: Source { form, index } })
+    }
+  }
+
+  // Raw values come first, so a credential that's also a form of another keeps its own marker.
+  matches.sort_by(one => (Int(one.source.form), @ranks[one.source.index][..], one.source.index))
+  matches
+}
+
+fn Lookup.matches_at(self, candidate: Candidate, text: [u8]) -> List<Match> {
+  Candidate { start, end } = candidate
+  sources = @sources.get(text[start..end]) else return []
+  sources.map(source => Match { start, end, source })
+}
+
+spec fn Lookup.is_true(self, one: Match, text: [u8]) -> Bool {
+  @values.get(one.source.index) is some(value)
+    and appears_at(text, one.source.form.written(value), one.start)
+    and one.end == one.start + one.source.form.written(value).size
+}
+
+// Whether each place where `written` occurs is among the matches, with this source.
+spec fn has_each(matches: [Match], text: [u8], written: [u8], source: Source) -> Bool {
+  every start in 0..text.size {
+    if appears_at(text, written, start) {
+      matches.has(Match { start, end: start + written.size, source })
+    }
+  }
+}

@@ -1,0 +1,54 @@
+fn lookup_of(values: [List<u8>], ranks: [Str]) -> Lookup {
+  var lookup = Lookup.new()
+  for index, value in values { lookup.add(value, ranks[index]) }
+  lookup
+}
+
+test "occurrences that overlap are all found" {
+  found = lookup_of(["b-b".bytes, "aba".bytes], ["", ""]).find_raw("ababa-aba")
+  expect found.map(one => (one.start, one.end, one.credential)) == [(0, 3, 1), (2, 5, 1), (6, 9, 1)]
+}
+
+// What's made of these often has the same ends as another, or is a part or a form of another.
+const pieces: List<List<u8>> = [
+  "a".bytes,
+  "aaaaaaaa".bytes,
+  "/".bytes,
+  "%2F".bytes,
+  "YQ".bytes,
+  [0xe4],
+]
+
+type Piece = Int where 0 <= it < 6
+type Value = List<Piece> where 1 <= it.size <= 4
+type Which = Int where 0 <= it < 4
+type Written = List<(Which, Form)> where it.size <= 6
+
+test "a lookup finds what trying each form of each value would, in the same order" (
+  drawn: [Value; 4],
+  is_late: [Bool; 4],
+  written: Written,
+) {
+  values = drawn.map(value => value.flat_map(at => copy pieces[at]))
+  ranks = is_late.map(late => if late { "z"[..] } else { ""[..] })
+  text = written.flat_map(((which, form)) => form.of(values[which]))
+
+  var listed = List<Occurrence>(), raw = List<Occurrence>()
+  for form in Form.all {
+    for credential in [0, 1, 2, 3].sorted_by(index => ranks[index]) {
+      needle = form.of(values[credential])
+      for start in 0..text.size {
+        if not text[start..].starts_with(needle) { continue }
+        one = Occurrence { start, end: start + needle.size, credential }
+        if form is :raw { raw.push(one) }
+        if form.counts_in(text.utf8() is not none, values[credential]) { listed.push(one) }
+      }
+    }
+  }
+
+  lookup = lookup_of(values, ranks)
+  expect lookup.find_listed(text) == listed and lookup.find_raw(text) == raw
+  for value in values {
+    expect lookup.indexes_of(value) == [0, 1, 2, 3].filter(index => values[index] == value)
+  }
+}
