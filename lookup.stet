@@ -129,7 +129,7 @@ fn Lookup.matches(self, text: [u8]) -> List<Match> {
     }
   }
 
-  candidates = @sieve.candidates(text)
+  candidates = @candidates(text)
   var matches = candidates.flat_map(candidate => @matches_at(candidate, text))
   prove every index, value in @values {
     every form in Form.all {
@@ -156,6 +156,43 @@ fn Lookup.matches(self, text: [u8]) -> List<Match> {
   matches
 }
 
+fn Lookup.candidates(self, text: [u8]) -> List<Candidate> {
+  claim every one in result { one.start < one.end <= text.size }
+  claim every written, _ in @sources { has_places(result, text, written) }
+
+  sifted = @sieve.candidates(text)
+  prove every written, _ in @sources { has_places(sifted, text, written) } by {
+    prove every start in 0..text.size {
+      if appears_at(text, written, start) { text[start..start + written.size] == written }
+    }
+  }
+
+  // Long runs of one byte pass the sieve at nearly every place. Then it's quicker to seek each form
+  // by itself than to read all of those.
+  if sifted.sum(one => one.end - one.start) <= text.size * @sources.size { return sifted }
+  @sources.keys().flat_map(written => places_of(written, text))
+}
+
+fn places_of(written: [u8], text: [u8]) -> List<Candidate> {
+  claim every one in result { one.end == one.start + written.size and one.end <= text.size }
+  claim has_places(result, text, written)
+
+  var found = List<Candidate>(), from = 0
+  while from <= text.size {
+    invariant every start in 0..from {
+      if appears_at(text, written, start) {
+        found.has(Candidate { start, end: start + written.size })
+      }
+    }
+
+    start = from + (text[from..].find_bytes(written) else break)
+    found.push(Candidate { start, end: start + written.size })
+    from = start + 1
+  }
+
+  found
+}
+
 fn Lookup.matches_at(self, candidate: Candidate, text: [u8]) -> List<Match> {
   Candidate { start, end } = candidate
   sources = @sources.get(text[start..end]) else return []
@@ -173,6 +210,14 @@ spec fn has_each(matches: [Match], text: [u8], written: [u8], source: Source) ->
   every start in 0..text.size {
     if appears_at(text, written, start) {
       matches.has(Match { start, end: start + written.size, source })
+    }
+  }
+}
+
+spec fn has_places(found: [Candidate], text: [u8], written: [u8]) -> Bool {
+  every start in 0..text.size {
+    if appears_at(text, written, start) {
+      found.has(Candidate { start, end: start + written.size })
     }
   }
 }

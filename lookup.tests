@@ -9,6 +9,12 @@ test "occurrences that overlap are all found" {
   expect found.map(one => (one.start, one.end, one.credential)) == [(0, 3, 1), (2, 5, 1), (6, 9, 1)]
 }
 
+test "a value is found among long runs of its own byte" {
+  run = "a".repeat(100)
+  found = lookup_of([run.bytes], [""]).find_raw("{run},{run}a,{run[1..]},{run}")
+  expect found.map(one => (one.start, one.end)) == [(0, 100), (101, 201), (102, 202), (303, 403)]
+}
+
 // What's made of these often has the same ends as another, or is a part or a form of another.
 const pieces: List<List<u8>> = [
   "a".bytes,

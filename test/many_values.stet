@@ -1,4 +1,5 @@
-// Saves 50,000 tokens in one reply, and a thousand long cookies, each within its time.
+// Saves a thousand long cookies, 50,000 tokens in one reply, and a token of 1 MiB that's all one
+// letter, each within its time.
 
 import codec
 import fixtures { DiskFolder, FixtureFolder, Headers, Recorder, Reply, Request, Scrubber, marker }
@@ -67,6 +68,7 @@ fn main() {
   with FixtureFolder = DiskFolder.new(grants.writable("tmp/many_values")) {
     save_within(5s, cookies, "session", with_cookie, pages)
     save_within(10s, tokens, "token", with_field, devices)
+    save_within(10s, List.filled(3, "a".repeat(1 << 20)), "token", with_field, devices)
   }
 
   io.remove("tmp/many_values/saved.json")
