@@ -1,4 +1,7 @@
 # Reviews
+The bugs below are fixed, apart from two in the first review: bug 4, and the folded cookie in bug 2.
+The owner accepts those, and all that's listed for the owner to decide, as limits.
+
 ## 2027-01-07, of ff0d72e
 I tried the package through a caller of its own, on the real disk. These went as README.md says:
 - 15,000 drawn values under one to three encodings, and 5,000 in Latin-1. Each got its marker.
