@@ -13,13 +13,15 @@ fn Match.occurrence(self) -> Occurrence {
   Occurrence { start: @start, end: @end, credential: @source.index }
 }
 
-// The values are in the order that they were added. What's found of them is ordered by their ranks.
+// The values are in the order that they were added. What's found is in order of form, then of the
+// value's rank, and then of its index. That settles which of two in the same place gets its marker.
 pub type Lookup {
   pub readonly values: List<List<u8>>,
   ranks: List<Text>,
   sources: Map<List<u8>, List<Source>>,
   sieve: Sieve,
 }
+  // The table has every form of every value and nothing else, and the sieve stops none of them.
   claim every index, value in @values {
     every form in Form.all {
       is_listed(@sources, form.written(value), Source { form, index })
@@ -156,6 +158,7 @@ fn Lookup.matches(self, text: [u8]) -> List<Match> {
   matches
 }
 
+// Returns each place where a form is, and maybe a few others.
 fn Lookup.candidates(self, text: [u8]) -> List<Candidate> {
   claim every one in result { one.start < one.end <= text.size }
   claim every written, _ in @sources { has_places(result, text, written) }

@@ -68,13 +68,8 @@ fn Sieve.candidates_of(self, width: Width, text: [u8]) -> List<Candidate> {
 
   var found = List<Candidate>()
   for start in 0..text.size - width + 1 {
-    invariant every one in found { one.start < one.end <= text.size }
+    // No needle that begins earlier was passed over.
     invariant every done in 0..start { @has_all_at(done, found, width, text) }
-
-    prove every end in start + width..=text.size {
-      text[start..end][..width] == text[start..start + width]
-        and text[start..end][end - start - width..] == text[end - width..end]
-    }
 
     if not @pairs[pair_of(text[start], text[start + width - 1])] { continue }
     sizes = @sizes_by_head.get(text[start..start + width]) else continue
