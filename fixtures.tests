@@ -582,3 +582,33 @@ test "a save agrees with the rules, wherever each value is and whatever is aroun
 
   expect saved(steps.map(((spot, at)) => spot.holding(issued[at], around)), scrubber) == expected
 }
+
+test "of two places that have the very same value, the first label's marker is used" {
+  inner = ("b", Place.parameter("k"))
+  outer = ("a", Place.parameter("x?k"))
+  expect saved([sent("/#z=1&x?k=q7")], with_places(each([inner, outer], [outer, inner])))
+    == [sent("/#z=1&x?k=__SCRUBBED_a__")]
+}
+
+test "a body is a form if any content-type says so, and isn't if that's empty" {
+  both: Headers = [("content-type", "text/plain")] + form_type
+  expect saved([sent("/", both, "code=xyz")], naming_code())
+    == [sent("/", both, "code=__SCRUBBED_code__")]
+
+  untyped = sent("/", [("content-type", "")], "code=xyz")
+  expect saved([untyped], naming_code()) == [untyped]
+}
+
+test "a Basic header's base64 is sought, and the password inside it isn't" {
+  captured = Exchange {
+    request: Request { url: "/", headers: [("authorization", "Basic [REDACTED]")] },
+    reply: Reply { body: "[REDACTED] hunter22".bytes },
+  }
+
+  expect saved([captured], with_places([("auth", :header("authorization"))])) == [
+    Exchange {
+      request: Request { url: "/", headers: [("authorization", "Basic [REDACTED]")] },
+      reply: Reply { body: "[REDACTED] hunter22".bytes },
+    },
+  ]
+}

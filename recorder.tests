@@ -1,5 +1,6 @@
 import codec
 import grants
+import gzip
 import sim
 import system { FakeDisk }
 import tasks
@@ -166,4 +167,22 @@ test "saves that race, fail and crash leave a whole fixture, and never a credent
 
   [exchange] = fixture_file.decode(Fs.files["a.json"]) else panic("it should have one exchange")
   expect exchange.reply.body[1..] == " __SCRUBBED_password__".bytes
+}
+
+test "each save has all that was captured so far, and only its own scrubber's markers" {
+  var recorder = Recorder.new()
+  recorder.capture(Request { url: "/a?k=tok-123" }, Reply {})
+  recorder.save("one.json", scrubber_of([("key", "tok-123")]))
+  recorder.capture(Request { url: "/b" }, Reply {})
+  recorder.save("two.json", scrubber_of([("api", "tok-123")]))
+
+  expect fixture_file.decode(FixtureFolder.files["one.json"]).map(one => one.request.url)
+    == ["/a?k=__SCRUBBED_key__"]
+  expect fixture_file.decode(FixtureFolder.files["two.json"]).map(one => one.request.url)
+    == ["/a?k=__SCRUBBED_api__", "/b"]
+}
+
+test "the refusal of a gzip body says what to do" {
+  expect refusal(recorder_of(gzip.compress("plain")), "a.json", "tok-123")
+    == "fixture a.json: a compressed body can't be scrubbed, so unpack it before it's captured"
 }

@@ -452,3 +452,36 @@ test "a body that only says that it's compressed is quoted" {
   expect replay.quote(post("state=a", headers)) == "state=__SCRUBBED_state__"
   expect replay.refusal(post("", headers)).ends_with(" with no body")
 }
+
+test "stand-ins tell two users' requests apart, unless they're at a place" {
+  alice = Request { method: "POST", url: "/in", body: "password=alice-pw-1".bytes }
+  bob = Request { ..alice, body: "password=bob-pw-22".bytes }
+  var recorder = Recorder.new()
+  recorder.capture(alice, Reply { body: "Alice".bytes })
+  recorder.capture(bob, Reply { body: "Bob".bytes })
+
+  real = [("alice", "alice-pw-1"[..]), ("bob", "bob-pw-22"[..])]
+  place = ("pw", Place.parameter("password"))
+  recorder.save("a.json", scrubber_of(real))
+  recorder.save("b.json", with_places([place], real))
+  expect FixtureFolder.files["a.json"] == FixtureFolder.files["b.json"]
+
+  stand_ins = [("alice", "fake-a"[..]), ("bob", "fake-b"[..])]
+  request = Request { ..bob, body: "password=fake-b".bytes }
+  var replay = Replay.load("a.json", scrubber_of(stand_ins))
+  expect replay.answer(request) == "Bob"
+  replay = Replay.load("b.json", with_places([place], stand_ins))
+  expect replay.answer(request) == "Alice"
+}
+
+test "inside longer base64, a stand-in needs the size of the value as it's escaped there" {
+  var recorder = Recorder.new()
+  recorder.capture(post(codec.base64("key=tok%2F8f3a%2Bc41d&x=1")), Reply { body: "ok".bytes })
+  recorder.save("a.json", scrubber_of([("key", "tok/8f3a+c41d")]))
+  expect fixture_file.decode(FixtureFolder.files["a.json"])[0].request
+    == post("a2V5P__SCRUBBED_key__Jng9MQ==")
+
+  (stand_in, expected) = each(("stand-in-12345678", "ok"), ("stand-in-1234", "POST /"))
+  var replay = Replay.load("a.json", scrubber_of([("key", stand_in)]))
+  expect replay.answer(post(codec.base64("key={stand_in}&x=1"))) == expected
+}
