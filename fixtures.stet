@@ -10,6 +10,7 @@ import ./compression
 import ./excerpt
 import ./exchanges { Exchange }
 import ./fixture_file
+import ./markers
 import ./places { Part, Site }
 import ./scrubber as scrubbing
 
@@ -17,7 +18,7 @@ import ./scrubber as scrubbing
 claim never uses FixtureFolder.save except [Recorder.save]
 
 pub type Scrubber = scrubbing.Scrubber
-pub type Label = scrubbing.Label
+pub type Label = markers.Label
 pub type RegisterError = scrubbing.RegisterError
 pub type Place = places.Place
 pub type PlaceError = scrubbing.PlaceError
@@ -27,4 +28,4 @@ pub type Reply = exchanges.Reply
 pub type Headers = exchanges.Headers
 
 // Returns the text that replaces each credential that has this label.
-pub fn marker(label: Str) -> Text { scrubbing.marker(label) }
+pub fn marker(label: Str) -> Text { markers.marker(label) }

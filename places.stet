@@ -1,7 +1,7 @@
 // The places where a service puts its credentials, and how to find the values there.
 
 import ./encodings { Encoding }
-import ./scrubber { Label, marker }
+import ./markers { Label, is_marker, marker }
 
 pub type Place = header(Text) | cookie(Text) | parameter(Text) | json_field(Text)
 
@@ -43,6 +43,8 @@ pub data Site { label: Label, start: Size, end: Size, text: Text?, is_number: Bo
 pub fn Site.moved_by(self, offset: Size) -> Site {
   Site { ..self, start: offset + @start, end: offset + @end }
 }
+
+pub fn Site.holds_marker(self) -> Bool { @text is some(text) and is_marker(text, @label) }
 
 // A number's marker is put in quotes, so that JSON stays JSON.
 pub fn Site.replacement(self) -> Text {

@@ -4,16 +4,10 @@ part scrubber_places, scrubber_terms
 
 import codec { Base64Options }
 import ./forms { Form }
+import ./markers { Label, marker }
 import ./occurrences { Occurrence }
 import ./places { NamedPlace, Part, Place, Site }
 import ./search { Search }
-
-// No URL, header, cookie or JSON string has to escape these, so a marker is the same in all of
-// them.
-const label_characters =
-  ascii_set_where(c => c is 'a'..='z' | 'A'..='Z' | '0'..='9' | '_' | '-' | '.')
-
-pub type Label = Text where not it.is_empty() and it.bytes.all(c => label_characters.has(c))
 
 // Only this module can look inside, and even a debug trace shows just the type.
 sealed Hidden
@@ -76,12 +70,6 @@ pub data Leak { label: Label }
 
 pub Leak is Shown {
   fn text(self) -> Text { "the value of {@label} would survive scrubbing" }
-}
-
-pub fn marker(label: Str) -> Text {
-  claim result == "__SCRUBBED_" + label + "__"
-
-  "__SCRUBBED_{label}__"
 }
 
 pub fn Scrubber.new() -> Scrubber {

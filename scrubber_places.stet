@@ -49,7 +49,7 @@ internal fn Scrubber.sites(self, part: Part, bytes: [u8]) -> List<Site> {
 
 // The same, without those that are just a marker.
 internal fn Scrubber.exposed(self, part: Part, bytes: [u8]) -> List<Site> {
-  @sites(part, bytes).filter(site => not holds_marker(site))
+  @sites(part, bytes).filter(site => not site.holds_marker())
 }
 
 // The same, each under the label whose marker it gets. A registered value keeps its own, whether
@@ -67,13 +67,6 @@ internal fn Scrubber.to_mark(self, part: Part, bytes: [u8]) -> List<Site> {
   }
 
   sites
-}
-
-// Markers that run together, or have a value between them, would also read as one long label.
-fn holds_marker(site: Site) -> Bool {
-  text = site.text else return false
-  label = text.strip_prefix("__SCRUBBED_")?.strip_suffix("__") else return false
-  label == site.label or Label.of(copy label) is not none and not label.contains("__SCRUBBED_")
 }
 
 // Returns a scrubber for one fixture, in which the values that were found there are registered too.

@@ -1,6 +1,7 @@
 import codec
 import json
-import ./scrubber { Leak, Scrubber, marker, scrubber_of, unchecked_scrub }
+import ./markers { marker }
+import ./scrubber { Leak, Scrubber, scrubber_of, unchecked_scrub }
 
 fn scrubbed(value: Str, text: Str) -> Text {
   scrubber_of([("key", value)]).scrub(text).replace("__SCRUBBED_key__", "#")
