@@ -1,10 +1,11 @@
-// Keeps each listed form of many values, so that one pass over a text finds them all.
+// Keeps the credentials and each listed form of them, so that one pass over a text finds them all.
 
+import ./credentials { Credential }
 import ./forms { Form }
 import ./occurrences { Occurrence }
 import ./sieve { Candidate, Sieve }
 
-// This form of the value that has this index.
+// This form of the credential that has this index.
 data Source { form: Form, index: Size }
 
 data Match { start: Size, end: Size, source: Source }
@@ -13,24 +14,24 @@ fn Match.occurrence(self) -> Occurrence {
   Occurrence { start: @start, end: @end, credential: @source.index }
 }
 
-// The values are in the order that they were added. What's found is in order of form, then of the
-// value's rank, and then of its index. That settles which of two in the same place gets its marker.
+// The credentials are in the order that they were added. What's found is in the order that
+// `precedes` gives.
 pub type Lookup {
-  pub readonly values: List<List<u8>>,
-  ranks: List<Text>,
+  pub readonly credentials: List<Credential>,
   sources: Map<List<u8>, List<Source>>,
   sieve: Sieve,
 }
   // The table has every form of every value and nothing else, and the sieve stops none of them.
-  claim every index, value in @values {
+  claim every index, credential in @credentials {
     every form in Form.all {
-      is_listed(@sources, form.written(value), Source { form, index })
+      is_listed(@sources, form.written(credential.value), Source { form, index })
     }
   }
 
   claim every written, sources in @sources {
     @sieve.lets_through(written) and every source in sources {
-      @values.get(source.index) is some(value) and written == source.form.written(value)
+      @credentials.get(source.index) is some(credential)
+        and written == source.form.written(credential.value)
     }
   }
 
@@ -39,22 +40,25 @@ spec fn is_listed(sources: Map<List<u8>, List<Source>>, written: [u8], source: S
 }
 
 pub fn Lookup.new() -> Lookup {
-  claim result.values.is_empty()
+  claim result.credentials.is_empty()
 
-  Lookup { values: [], ranks: [], sources: Map(), sieve: Sieve.new() }
+  Lookup { credentials: [], sources: Map(), sieve: Sieve.new() }
 }
 
-pub fn Lookup.add(edit self, value: [u8], rank: Str) {
-  require not value.is_empty()
-  claim @values == old @values + [value]
+pub fn Lookup.add(edit self, take credential: Credential) {
+  require not credential.value.is_empty()
+  claim @credentials == old @credentials + [old credential]
 
-  index = @values.size
-  @values.push(copy value)
-  @ranks.push(rank)
+  index = @credentials.size
+  @credentials.push(credential)
+  value = @credentials[index].value
   for done, form in Form.all {
-    invariant every earlier, other in old @values {
+    invariant every earlier, other in old @credentials {
       every each_form in Form.all {
-        is_listed(@sources, each_form.written(other), Source { form: each_form, index: earlier })
+        is_listed(@sources, each_form.written(other.value), Source {
+          form: each_form,
+          index: earlier,
+        })
       }
     }
 
@@ -64,7 +68,8 @@ pub fn Lookup.add(edit self, value: [u8], rank: Str) {
 
     invariant every written, sources in @sources {
       @sieve.lets_through(written) and every source in sources {
-        @values.get(source.index) is some(other) and written == source.form.written(other)
+        @credentials.get(source.index) is some(other)
+          and written == source.form.written(other.value)
       }
     }
 
@@ -74,11 +79,14 @@ pub fn Lookup.add(edit self, value: [u8], rank: Str) {
   }
 }
 
-// Returns the index of each value that's exactly this.
+// Returns the index of each credential whose value is exactly this.
 pub fn Lookup.indexes_of(self, value: [u8]) -> List<Size> {
-  claim every index in result { @values.get(index) == value }
-  claim every index, other in @values {
-    if other == value { result.has(index) }
+  claim every index in result {
+    @credentials.get(index) is some(other) and other.value == value
+  }
+
+  claim every index, other in @credentials {
+    if other.value == value { result.has(index) }
   }
 
   sources = @sources.get(value) else return []
@@ -88,25 +96,26 @@ pub fn Lookup.indexes_of(self, value: [u8]) -> List<Size> {
 // Returns each place where a value is in a listed form that counts there, even where they overlap.
 pub fn Lookup.find_listed(self, text: [u8]) -> List<Occurrence> {
   claim every one in result {
-    @values.get(one.credential) is some(value)
-      and any form in Form.all { occurrences.spells(one, text, form.written(value)) }
+    @credentials.get(one.credential) is some(credential) and any form in Form.all {
+      occurrences.spells(one, text, form.written(credential.value))
+    }
   }
 
-  claim every value in @values {
+  claim every credential in @credentials {
     every form in Form.all {
-      if form.counts_in(text.utf8() is not none, value) {
-        occurrences.has_all(result, text, form.written(value))
+      if form.counts_in(text.utf8() is not none, credential.value) {
+        occurrences.has_all(result, text, form.written(credential.value))
       }
     }
   }
 
   is_utf8 = text.utf8() is not none
-  counted =
-    @matches(text).filter(one => one.source.form.counts_in(is_utf8, @values[one.source.index]))
-  prove every index, value in @values {
+  counted = @matches(text)
+    .filter(one => one.source.form.counts_in(is_utf8, @credentials[one.source.index].value))
+  prove every index, credential in @credentials {
     every form in Form.all {
-      if form.counts_in(is_utf8, value) {
-        has_each(counted, text, form.written(value), Source { form, index })
+      if form.counts_in(is_utf8, credential.value) {
+        has_each(counted, text, form.written(credential.value), Source { form, index })
       }
     }
   }
@@ -117,7 +126,7 @@ pub fn Lookup.find_listed(self, text: [u8]) -> List<Occurrence> {
 // Returns each place where a value is as it stands.
 pub fn Lookup.find_raw(self, text: [u8]) -> List<Occurrence> {
   claim every one in result {
-    @values.get(one.credential) is some(value) and text.contains(value)
+    @credentials.get(one.credential) is some(credential) and text.contains(credential.value)
   }
 
   @matches(text).filter(one => one.source.form is :raw).map(one => one.occurrence())
@@ -125,20 +134,20 @@ pub fn Lookup.find_raw(self, text: [u8]) -> List<Occurrence> {
 
 fn Lookup.matches(self, text: [u8]) -> List<Match> {
   claim every one in result { @is_true(one, text) }
-  claim every index, value in @values {
+  claim every index, credential in @credentials {
     every form in Form.all {
-      has_each(result, text, form.written(value), Source { form, index })
+      has_each(result, text, form.written(credential.value), Source { form, index })
     }
   }
 
   candidates = @candidates(text)
   var matches = candidates.flat_map(candidate => @matches_at(candidate, text))
-  prove every index, value in @values {
+  prove every index, credential in @credentials {
     every form in Form.all {
-      has_each(matches, text, form.written(value), Source { form, index })
+      has_each(matches, text, form.written(credential.value), Source { form, index })
     }
   } by {
-    spec written = form.written(value)
+    spec written = form.written(credential.value)
     prove is_listed(@sources, written, Source { form, index }) and @sieve.lets_through(written)
     prove every start in 0..text.size {
       if appears_at(text, written, start) {
@@ -153,9 +162,21 @@ fn Lookup.matches(self, text: [u8]) -> List<Match> {
     }
   }
 
-  // Raw values come first, so a credential that's also a form of another keeps its own marker.
-  matches.sort_by(one => (Int(one.source.form), @ranks[one.source.index][..], one.source.index))
+  matches.sort_with((a, b) => @precedes(a.source, b.source))
   matches
+}
+
+// Of two credentials in the very same place, the one that's listed first gets its marker. So a raw
+// value wins over another's encoded form, a registered value wins over another's spelling, and of
+// two spellings, the one with the first label wins.
+fn Lookup.precedes(self, a: Source, b: Source) -> Bool {
+  if a.form != b.form { return Int(a.form) < Int(b.form) }
+
+  first = @credentials[a.index]
+  second = @credentials[b.index]
+  if first.is_registered != second.is_registered { return first.is_registered }
+  if not first.is_registered and first.label != second.label { return first.label < second.label }
+  a.index < b.index
 }
 
 // Returns each place where a form is, and maybe a few others.
@@ -203,9 +224,9 @@ fn Lookup.matches_at(self, candidate: Candidate, text: [u8]) -> List<Match> {
 }
 
 spec fn Lookup.is_true(self, one: Match, text: [u8]) -> Bool {
-  @values.get(one.source.index) is some(value)
-    and appears_at(text, one.source.form.written(value), one.start)
-    and one.end == one.start + one.source.form.written(value).size
+  @credentials.get(one.source.index) is some(credential)
+    and appears_at(text, one.source.form.written(credential.value), one.start)
+    and one.end == one.start + one.source.form.written(credential.value).size
 }
 
 // Whether each place where `written` occurs is among the matches, with this source.

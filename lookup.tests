@@ -1,17 +1,21 @@
-fn lookup_of(values: [List<u8>], ranks: [Str]) -> Lookup {
+fn lookup_of(credentials: [Credential]) -> Lookup {
   var lookup = Lookup.new()
-  for index, value in values { lookup.add(value, ranks[index]) }
+  for credential in credentials { lookup.add(credential) }
   lookup
 }
 
+fn registered(value: Str) -> Credential {
+  Credential { label: "key", value: value.bytes, is_registered: true }
+}
+
 test "occurrences that overlap are all found" {
-  found = lookup_of(["b-b".bytes, "aba".bytes], ["", ""]).find_raw("ababa-aba")
+  found = lookup_of([registered("b-b"), registered("aba")]).find_raw("ababa-aba")
   expect found.map(one => (one.start, one.end, one.credential)) == [(0, 3, 1), (2, 5, 1), (6, 9, 1)]
 }
 
 test "a value is found among long runs of its own byte" {
   run = "a".repeat(100)
-  found = lookup_of([run.bytes], [""]).find_raw("{run},{run}a,{run[1..]},{run}")
+  found = lookup_of([registered(run)]).find_raw("{run},{run}a,{run[1..]},{run}")
   expect found.map(one => (one.start, one.end)) == [(0, 100), (101, 201), (102, 202), (303, 403)]
 }
 
@@ -32,16 +36,26 @@ type Written = List<(Which, Form)> where it.size <= 6
 
 test "a lookup finds what trying each form of each value would, in the same order" (
   drawn: [Value; 4],
+  is_registered: [Bool; 4],
   is_late: [Bool; 4],
   written: Written,
 ) {
   values = drawn.map(value => value.flat_map(at => copy pieces[at]))
-  ranks = is_late.map(late => if late { "z"[..] } else { ""[..] })
+  credentials = List.filled_by(4, at => Credential {
+    label: if is_late[at] { "z" } else { "a" },
+    value: values[at],
+    is_registered: is_registered[at],
+  })
+
+  // The registered values come as they were added, and then the spellings come by label.
+  indexes = List.filled_by(4, at => at)
+  order = indexes.filter(at => is_registered[at])
+    + indexes.filter(at => not is_registered[at]).sorted_by(at => is_late[at])
   text = written.flat_map(((which, form)) => form.of(values[which]))
 
   var listed = List<Occurrence>(), raw = List<Occurrence>()
   for form in Form.all {
-    for credential in [0, 1, 2, 3].sorted_by(index => ranks[index]) {
+    for credential in order {
       needle = form.of(values[credential])
       for start in 0..text.size {
         if not text[start..].starts_with(needle) { continue }
@@ -52,9 +66,9 @@ test "a lookup finds what trying each form of each value would, in the same orde
     }
   }
 
-  lookup = lookup_of(values, ranks)
+  lookup = lookup_of(credentials)
   expect lookup.find_listed(text) == listed and lookup.find_raw(text) == raw
   for value in values {
-    expect lookup.indexes_of(value) == [0, 1, 2, 3].filter(index => values[index] == value)
+    expect lookup.indexes_of(value) == indexes.filter(index => values[index] == value)
   }
 }

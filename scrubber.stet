@@ -3,6 +3,7 @@
 part scrubber_places, scrubber_terms
 
 import codec { Base64Options }
+import ./credentials { Credential }
 import ./forms { Form }
 import ./markers { Label, marker }
 import ./occurrences { Occurrence }
@@ -12,45 +13,22 @@ import ./search { Search }
 // Only this module can look inside, and even a debug trace shows just the type.
 sealed Hidden
 
-// A value that was registered, or else another spelling of one, which is looked for in the same
-// way.
-type Credential { label: Label, is_registered: Bool, hidden: Hidden<List<u8>> }
-
-fn Credential.value(self) -> [u8] { reveal @hidden }
-
-fn Credential.copied(self) -> Credential {
-  Credential { label: @label, is_registered: @is_registered, hidden: Hidden(copy @value()) }
-}
-
-// Of two credentials in the very same place, the one that sorts first by this gets its marker.
-fn Credential.precedence(self) -> Str {
-  if @is_registered { "" } else { @label }
-}
-
-pub type Scrubber {
-  credentials: List<Credential>,
-  places: List<NamedPlace>,
-  hidden: Hidden<Search>,
-}
-  // The search is for just these credentials, and knows each by its index.
-  claim @search().lookup.values.size == @credentials.size
-  claim every index, credential in @credentials {
-    @search().lookup.values[index] == credential.value()
-  }
-
-  claim every credential in @credentials { not credential.value().is_empty() }
-  claim every credential in @credentials {
-    if credential.is_registered { credential.value().utf8() is not none }
+pub type Scrubber { places: List<NamedPlace>, hidden: Hidden<Search> }
+  claim every credential in @credentials() { not credential.value.is_empty() }
+  claim every credential in @credentials() {
+    if credential.is_registered { credential.value.utf8() is not none }
   }
 
   // A registered value has only one label, and so only one marker.
-  claim every a in @credentials {
-    every b in @credentials {
-      if a.is_registered and b.is_registered and a.value() == b.value() { a.label == b.label }
+  claim every a in @credentials() {
+    every b in @credentials() {
+      if a.is_registered and b.is_registered and a.value == b.value { a.label == b.label }
     }
   }
 
 fn Scrubber.search(self) -> read Search { reveal @hidden }
+
+fn Scrubber.credentials(self) -> [Credential] { @search().credentials() }
 
 // `bad_label` doesn't hold the label, which is the secret if the caller swapped the arguments.
 pub type RegisterError = bad_label | empty_value(Label) | already_registered(Label)
@@ -73,21 +51,21 @@ pub Leak is Shown {
 }
 
 pub fn Scrubber.new() -> Scrubber {
-  claim result.credentials.is_empty() and result.places.is_empty()
+  claim result.credentials().is_empty() and result.places.is_empty()
 
-  Scrubber { credentials: [], places: [], hidden: Hidden(Search.new()) }
+  Scrubber { places: [], hidden: Hidden(Search.new()) }
 }
 
 internal fn Scrubber.has_nothing_to_hide(self) -> Bool {
-  @credentials.is_empty() and @places.is_empty()
+  @credentials().is_empty() and @places.is_empty()
 }
 
 // Registers a credential. A label can have several values, as a session cookie that's renewed does,
 // but a value has only one label, or its marker would depend on the order of these calls.
 pub fn Scrubber.register(edit self, label: Str, value: Str) fails RegisterError uses nothing {
   claim succeeds
-    == (is_label(label) and not value.is_empty() and every known in old @credentials {
-      if known.is_registered and known.value() == value.bytes { known.label == label }
+    == (is_label(label) and not value.is_empty() and every known in (old self).credentials() {
+      if known.is_registered and known.value == value.bytes { known.label == label }
     })
 
   // It adds this credential if it succeeds, and no other is added or lost.
@@ -118,7 +96,7 @@ pub fn Scrubber.register(edit self, label: Str, value: Str) fails RegisterError 
     return
   }
 
-  @add(Credential { label: checked, is_registered: true, hidden: Hidden(copy value.bytes) })
+  @add(Credential { label: checked, value: value.bytes, is_registered: true })
   spellings = other_spellings(value)
   for done, spelling in spellings {
     invariant every other_label: List<u8> {
@@ -129,36 +107,35 @@ pub fn Scrubber.register(edit self, label: Str, value: Str) fails RegisterError 
       }
     }
 
-    @add(Credential { label: checked, is_registered: false, hidden: Hidden(spelling) })
+    @add(Credential { label: checked, value: spelling, is_registered: false })
   }
 }
 
 fn Scrubber.add(edit self, take credential: Credential) {
-  proved require not credential.value().is_empty()
+  proved require not credential.value.is_empty()
   proved require if credential.is_registered {
-    credential.value().utf8() is not none and not @has_value(credential.value())
+    credential.value.utf8() is not none and not @has_value(credential.value)
   }
 
-  claim identical(@credentials, old @credentials + [old credential])
+  claim @credentials() == (old self).credentials() + [old credential]
   claim identical(@places, old @places)
   claim every label: List<u8> {
     every value: List<u8> {
       @looks_for(label, value)
         == ((old self).looks_for(label, value)
-          or label == (old credential).label and value == (old credential).value())
+          or label == (old credential).label and value == (old credential).value)
     }
   }
 
-  reveal @hidden.add(credential.value(), credential.precedence())
-  @credentials.push(credential)
+  reveal @hidden.add(credential)
 }
 
 // Returns the label that this value is registered under.
 fn Scrubber.label_of(self, value: [u8]) -> Label? {
   claim if result is some(label) { @has(label, value) } else { not @has_value(value) }
 
-  index = try @search().lookup.indexes_of(value).first_where(at => @credentials[at].is_registered)
-  @credentials[index].label
+  index = try @search().indexes_of(value).first_where(at => @credentials()[at].is_registered)
+  @credentials()[index].label
 }
 
 // What a value counts as besides itself: the text that its percent escapes decode to, and its
@@ -238,7 +215,7 @@ pub fn Scrubber.check(self, bytes: [u8]) fails Leak {
   claim if fails Leak { label } { @label_is_in(label, bytes) }
 
   if @find(bytes).first() is some(first) {
-    fail Leak { label: @credentials[first.credential].label }
+    fail Leak { label: @credentials()[first.credential].label }
   }
 }
 
@@ -281,7 +258,7 @@ fn Scrubber.targets_with(self, bytes: [u8], sites: [Site]) -> List<Occurrence> {
     found.push(Occurrence {
       start: site.start,
       end: site.end,
-      credential: @credentials.size + index,
+      credential: @credentials().size + index,
     })
   }
 
@@ -293,7 +270,7 @@ fn Scrubber.find(self, bytes: [u8]) -> List<Occurrence> {
   claim @are_in(result, bytes)
   claim every form in Form.all { @covers_form(result, bytes, form) }
 
-  @search().lookup.find_listed(bytes) + @search().find_encoded(bytes)
+  @search().find(bytes)
 }
 
 fn Scrubber.replace(self, bytes: [u8], targets: [Occurrence], sites: [Site] = []) -> List<u8> {
@@ -305,9 +282,9 @@ fn Scrubber.replace(self, bytes: [u8], targets: [Occurrence], sites: [Site] = []
       and done == end_of(targets[..at])
 
     if occurrence.start > done { scrubbed.extend(bytes[done..occurrence.start]) }
-    scrubbed.extend(match @credentials.get(occurrence.credential) {
+    scrubbed.extend(match @credentials().get(occurrence.credential) {
       some(credential) => marker(credential.label)
-      none => sites[occurrence.credential - @credentials.size].replacement()
+      none => sites[occurrence.credential - @credentials().size].replacement()
     })
 
     done = occurrence.end

@@ -72,7 +72,7 @@ internal fn Scrubber.to_mark(self, part: Part, bytes: [u8]) -> List<Site> {
 // Returns a scrubber for one fixture, in which the values that were found there are registered too.
 internal fn Scrubber.with_values(self, sites: [Site]) -> Scrubber {
   claim result.places == @places
-  claim every known in @credentials { result.looks_for(known.label, known.value()) }
+  claim every known in @credentials() { result.looks_for(known.label, known.value) }
   claim every bytes: List<u8> {
     if result.is_clean(bytes) { @is_clean(bytes) }
   }
@@ -90,12 +90,7 @@ internal fn Scrubber.with_values(self, sites: [Site]) -> Scrubber {
     }
   }
 
-  var extended = Scrubber {
-    credentials: @credentials.map(known => known.copied()),
-    places: @places,
-    hidden: Hidden(copy @search()),
-  }
-
+  var extended = Scrubber { places: @places, hidden: Hidden(copy @search()) }
   sorted = sites.sorted_by(site => site.label[..])
   for at, site in sorted {
     invariant every done in sorted[..at] {

@@ -257,7 +257,7 @@ test "the search agrees with a plain one, and a scrub fails just when that still
   for value in several {
     scrubber.register("key", value)
     var search = Search.new()
-    search.add(value, "")
+    search.add(Credential { label: "key", value: value.bytes, is_registered: true })
     is_found = text.contains(value) or not search.find_encoded(text).is_empty()
     expect is_found == (text.contains(value) or plainly_hides(text, value, 3))
   }

@@ -10,6 +10,7 @@ import grants
 fn main() {
   var scrubber = Scrubber.new(), recorder = Recorder.new()
   scrubber.register("api_token", "tok-123")
+  scrubber.name_place("api_token", :parameter("k"))
   recorder.capture(Request { url: "/?k=tok-123" }, Reply {})
   trace(scrubber)
   trace(recorder)
@@ -24,6 +25,7 @@ stet run tmp/trace/main.stet > tmp/trace/log 2>&1 || true
 rm tmp/trace/main.stet
 cat tmp/trace/log
 
+# Each trace ran, and shows the private fields that aren't sealed, such as a place's label.
 grep -q '= Scrubber { .*api_token' tmp/trace/log
 grep -q '= Recorder {' tmp/trace/log
 grep -q '= Replay {' tmp/trace/log
