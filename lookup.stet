@@ -2,16 +2,16 @@
 
 import ./credentials { Credential }
 import ./forms { Form }
-import ./occurrences { Occurrence }
+import ./occurrences { CredentialIndex, Occurrence }
 import ./sieve { Candidate, Sieve }
 
-// This form of the credential that has this index.
-data Source { form: Form, index: Size }
+// One form of one credential.
+data Source { form: Form, index: CredentialIndex }
 
 data Match { start: Size, end: Size, source: Source }
 
 fn Match.occurrence(self) -> Occurrence {
-  Occurrence { start: @start, end: @end, credential: @source.index }
+  Occurrence { start: @start, end: @end, subject: @source.index }
 }
 
 // The credentials are in the order that they were added. What's found is in the order that
@@ -80,7 +80,7 @@ pub fn Lookup.add(edit self, take credential: Credential) {
 }
 
 // Returns the index of each credential whose value is exactly this.
-pub fn Lookup.indexes_of(self, value: [u8]) -> List<Size> {
+pub fn Lookup.indexes_of(self, value: [u8]) -> List<CredentialIndex> {
   claim every index in result {
     @credentials.get(index) is some(other) and other.value == value
   }
@@ -96,7 +96,7 @@ pub fn Lookup.indexes_of(self, value: [u8]) -> List<Size> {
 // Returns each place where a value is in a listed form that counts there, even where they overlap.
 pub fn Lookup.find_listed(self, text: [u8]) -> List<Occurrence> {
   claim every one in result {
-    @credentials.get(one.credential) is some(credential) and any form in Form.all {
+    @credentials.get(one.subject) is some(credential) and any form in Form.all {
       occurrences.spells(one, text, form.written(credential.value))
     }
   }
@@ -126,7 +126,7 @@ pub fn Lookup.find_listed(self, text: [u8]) -> List<Occurrence> {
 // Returns each place where a value is as it stands.
 pub fn Lookup.find_raw(self, text: [u8]) -> List<Occurrence> {
   claim every one in result {
-    @credentials.get(one.credential) is some(credential) and text.contains(credential.value)
+    @credentials.get(one.subject) is some(credential) and text.contains(credential.value)
   }
 
   @matches(text).filter(one => one.source.form is :raw).map(one => one.occurrence())

@@ -10,7 +10,7 @@ fn registered(value: Str) -> Credential {
 
 test "occurrences that overlap are all found" {
   found = lookup_of([registered("b-b"), registered("aba")]).find_raw("ababa-aba")
-  expect found.map(one => (one.start, one.end, one.credential)) == [(0, 3, 1), (2, 5, 1), (6, 9, 1)]
+  expect found.map(one => (one.start, one.end, one.subject)) == [(0, 3, 1), (2, 5, 1), (6, 9, 1)]
 }
 
 test "a value is found among long runs of its own byte" {
@@ -59,7 +59,7 @@ test "a lookup finds what trying each form of each value would, in the same orde
       needle = form.of(values[credential])
       for start in 0..text.size {
         if not text[start..].starts_with(needle) { continue }
-        one = Occurrence { start, end: start + needle.size, credential }
+        one = Occurrence { start, end: start + needle.size, subject: credential }
         if form is :raw { raw.push(one) }
         if form.counts_in(text.utf8() is not none, values[credential]) { listed.push(one) }
       }

@@ -1,17 +1,22 @@
 // Where credentials occur in a text, and which of those places to replace.
 
-// The bytes from `start` up to `end` spell the credential that has this index.
-pub data Occurrence { start: Size, end: Size, credential: Size }
+// The bytes from `start` up to `end`, and what they spell.
+pub data Extent<Subject> { start: Size, end: Size, subject: Subject }
 
-pub fn Occurrence.moved_by(self, offset: Size) -> Occurrence {
-  Occurrence { ..self, start: offset + @start, end: offset + @end }
+pub type CredentialIndex = Size
+
+// Where a search found a credential.
+pub type Occurrence = Extent<CredentialIndex>
+
+pub fn Extent.moved_by<Subject: Plain>(self, offset: Size) -> Extent<Subject> {
+  Extent { ..self, start: offset + @start, end: offset + @end }
 }
 
 pub spec fn spells(one: Occurrence, text: [u8], spelling: [u8]) -> Bool {
   appears_at(text, spelling, one.start) and one.end == one.start + spelling.size
 }
 
-pub spec fn is_covered(found: [Occurrence], at: Int) -> Bool {
+pub spec fn is_covered<Subject: Plain>(found: [Extent<Subject>], at: Int) -> Bool {
   any one in found { one.start <= at < one.end }
 }
 
@@ -33,16 +38,16 @@ pub spec fn has_all(found: [Occurrence], text: [u8], spelling: [u8]) -> Bool {
   }
 }
 
-// Returns the fewest occurrences that cover every byte that any of them covers, so that no piece of
+// Returns the fewest of `found` that cover every byte that any of them covers, so that no piece of
 // a credential is left beside another's marker. Their starts rise, and so do their ends. Of two in
 // the very same place, the one that was found first is kept.
-pub fn cover(take found: List<Occurrence>) -> List<Occurrence> {
+pub fn cover<Subject: Plain + Equal>(take found: List<Extent<Subject>>) -> List<Extent<Subject>> {
   claim every one in result { (old found).has(one) }
   claim every at: Int { is_covered(result, at) == is_covered(old found, at) }
   claim every i in 1..result.size { result[i - 1].end < result[i].end }
 
-  found.sort_by_int(occurrence => occurrence.start)
-  var chosen = List<Occurrence>(), covered = 0, next = 0
+  found.sort_by_int(one => one.start)
+  var chosen = List<Extent<Subject>>(), covered = 0, next = 0
   while next < found.size {
     invariant every i in 0..next { found[i].end <= covered }
     invariant every at in 0..covered {

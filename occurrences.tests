@@ -3,7 +3,7 @@ type Offset = Int where 0 <= it <= 12
 fn covers(found: [Occurrence], at: Int) -> Bool { found.any(one => one.start <= at < one.end) }
 
 test "a cover is in order, misses no byte and has nothing spare" (spans: List<(Offset, Offset)>) {
-  found = spans.map(((start, size)) => Occurrence { start, end: start + size + 1, credential: 0 })
+  found = spans.map(((start, size)) => Occurrence { start, end: start + size + 1, subject: 0 })
   chosen = cover(found)
   expect chosen.all(one => found.has(one))
   for at in 0..26 { expect covers(chosen, at) == covers(found, at) }

@@ -6,7 +6,7 @@ import codec { Base64Options }
 import ./credentials { Credential }
 import ./forms { Form }
 import ./markers { Label, marker }
-import ./occurrences { Occurrence }
+import ./occurrences { CredentialIndex, Extent, Occurrence }
 import ./places { NamedPlace, Part, Place, Site }
 import ./search { Search }
 
@@ -168,8 +168,8 @@ pub fn Scrubber.scrub(self, text: Str) -> Text fails Leak {
   claim if fails Leak { label } { @survives(label, text, []) }
 
   // These two make a second scrub change nothing.
-  claim if succeeds { @targets(result).is_empty() }
-  claim if @targets(text).is_empty() { succeeds and result == text }
+  claim if succeeds { @occurrences_in(result).is_empty() }
+  claim if @occurrences_in(text).is_empty() { succeeds and result == text }
 
   @scrub_text_at(text, [])
 }
@@ -182,17 +182,17 @@ pub fn Scrubber.scrub_bytes(self, bytes: [u8]) -> List<u8> fails Leak {
   claim if fails Leak { label } { @survives(label, bytes, []) }
 
   // These two make a second scrub change nothing.
-  claim if succeeds { @targets(result).is_empty() }
-  claim if @targets(bytes).is_empty() { succeeds and result == bytes }
+  claim if succeeds { @occurrences_in(result).is_empty() }
+  claim if @occurrences_in(bytes).is_empty() { succeeds and result == bytes }
 
   @scrub_at(bytes, [])
 }
 
 // Like `scrub_bytes`, and also puts each site's marker where it stands.
 internal fn Scrubber.scrub_at(self, bytes: [u8], sites: [Site]) -> List<u8> fails Leak {
-  claim if succeeds { @is_clean(result) and @targets(result).is_empty() }
+  claim if succeeds { @is_clean(result) and @occurrences_in(result).is_empty() }
   claim if @is_absent_from(bytes) and sites.is_empty() { succeeds and result == bytes }
-  claim if @targets(bytes).is_empty() and sites.is_empty() { succeeds and result == bytes }
+  claim if @occurrences_in(bytes).is_empty() and sites.is_empty() { succeeds and result == bytes }
   claim if succeeds { result == @with_markers(bytes, sites) }
   claim if fails Leak { label } { @survives(label, bytes, sites) }
 
@@ -211,16 +211,16 @@ internal fn Scrubber.scrub_text_at(self, text: Str, sites: [Site]) -> Text fails
 
 // Fails if `bytes` has a credential in it.
 pub fn Scrubber.check(self, bytes: [u8]) fails Leak {
-  claim if succeeds { @is_clean(bytes) and @targets(bytes).is_empty() }
+  claim if succeeds { @is_clean(bytes) and @occurrences_in(bytes).is_empty() }
   claim if fails Leak { label } { @label_is_in(label, bytes) }
 
   if @find(bytes).first() is some(first) {
-    fail Leak { label: @credentials()[first.credential].label }
+    fail Leak { label: @credentials()[first.subject].label }
   }
 }
 
-// Returns the parts of `bytes` that get a marker, in order.
-fn Scrubber.targets(self, bytes: [u8]) -> List<Occurrence> {
+// Returns the occurrences in `bytes` that get a marker, in order.
+fn Scrubber.occurrences_in(self, bytes: [u8]) -> List<Occurrence> {
   claim if result.is_empty() { @is_clean(bytes) }
   claim @are_in(result, bytes)
   claim every i in 1..result.size { result[i - 1].end < result[i].end }
@@ -238,31 +238,38 @@ fn Scrubber.targets(self, bytes: [u8]) -> List<Occurrence> {
   occurrences.cover(found)
 }
 
-// The same with these sites too, which are numbered after the credentials.
-fn Scrubber.targets_with(self, bytes: [u8], sites: [Site]) -> List<Occurrence> {
-  claim if sites.is_empty() { result == @targets(bytes) }
+// A part of a text that's to be replaced. It's a credential, or else one of the sites that were
+// given with the text, by its index among those.
+type Target = Extent<Secret>
+type Secret = credential(CredentialIndex) | site(Size)
+
+// Returns the parts of `bytes` that get a marker, in order, if these sites get one too.
+fn Scrubber.targets_with(self, bytes: [u8], sites: [Site]) -> List<Target> {
+  claim if sites.is_empty() {
+    result.size == @occurrences_in(bytes).size and every at, one in @occurrences_in(bytes) {
+      result[at] == Target { start: one.start, end: one.end, subject: :credential(one.subject) }
+    }
+  }
+
   claim every site in sites {
     every at in site.start..site.end { occurrences.is_covered(result, at) }
   }
 
   claim every at: Int {
-    if occurrences.is_covered(@targets(bytes), at) { occurrences.is_covered(result, at) }
+    if occurrences.is_covered(@occurrences_in(bytes), at) { occurrences.is_covered(result, at) }
   }
 
-  targets = @targets(bytes)
-  if sites.is_empty() { return targets }
+  found = @occurrences_in(bytes)
+    .map(one => Target { start: one.start, end: one.end, subject: :credential(one.subject) })
+  if sites.is_empty() { return found }
 
   // A site comes first, so it keeps its own marker where the search finds the very same bytes.
-  var found = List<Occurrence>()
+  var at_sites = List<Target>()
   for index, site in sites {
-    found.push(Occurrence {
-      start: site.start,
-      end: site.end,
-      credential: @credentials().size + index,
-    })
+    at_sites.push(Target { start: site.start, end: site.end, subject: :site(index) })
   }
 
-  occurrences.cover(found + targets)
+  occurrences.cover(at_sites + found)
 }
 
 fn Scrubber.find(self, bytes: [u8]) -> List<Occurrence> {
@@ -273,21 +280,21 @@ fn Scrubber.find(self, bytes: [u8]) -> List<Occurrence> {
   @search().find(bytes)
 }
 
-fn Scrubber.replace(self, bytes: [u8], targets: [Occurrence], sites: [Site] = []) -> List<u8> {
+fn Scrubber.replace(self, bytes: [u8], targets: [Target], sites: [Site]) -> List<u8> {
   claim result == @marked(bytes, targets, sites)
 
   var scrubbed = List<u8>(), done = 0
-  for at, occurrence in targets {
+  for at, target in targets {
     invariant scrubbed == @marked_through(bytes, targets[..at], sites)
       and done == end_of(targets[..at])
 
-    if occurrence.start > done { scrubbed.extend(bytes[done..occurrence.start]) }
-    scrubbed.extend(match @credentials().get(occurrence.credential) {
-      some(credential) => marker(credential.label)
-      none => sites[occurrence.credential - @credentials().size].replacement()
+    if target.start > done { scrubbed.extend(bytes[done..target.start]) }
+    scrubbed.extend(match target.subject {
+      :credential(index) => marker(@credentials()[index].label)
+      :site(index) => sites[index].replacement()
     })
 
-    done = occurrence.end
+    done = target.end
   }
 
   scrubbed.extend(bytes[done..])

@@ -14,7 +14,7 @@ pub fn with_places(places: [(Str, Place)], credentials: [(Str, Str)] = []) -> Sc
 
 // What a scrub makes of a text, before it checks that.
 pub fn unchecked_scrub(scrubber: Scrubber, text: Str) -> List<u8> {
-  scrubber.replace(text, scrubber.targets(text))
+  scrubber.replace(text, scrubber.targets_with(text, []), [])
 }
 
 test "every occurrence is replaced by a marker that names the label" {

@@ -10,7 +10,7 @@ spec fn may_report(text: [u8], value: [u8], layers: Layers) -> Bool {
 
 spec fn Search.explains(self, found: [Occurrence], text: [u8], layers: Layers) -> Bool {
   every one in found {
-    one.credential < @credentials().size
-      and may_report(text, @credentials()[one.credential].value, layers)
+    one.subject < @credentials().size
+      and may_report(text, @credentials()[one.subject].value, layers)
   }
 }
