@@ -10,6 +10,11 @@ pub type Encoding = percent | form | json(Charset) | base64(skip: Int) | html(Ch
 // An escape stands for a character, which has to be written as the plain ones around it are.
 pub type Charset = utf8 | latin1
 
+// Any bytes at all can be read as Latin-1.
+pub fn Charset.of(text: [u8]) -> Charset {
+  if text.utf8() is none { :latin1 } else { :utf8 }
+}
+
 pub const all: List<Encoding> = [
   :percent,
   :form,

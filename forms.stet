@@ -42,7 +42,7 @@ pub fn Form.of(self, value: [u8]) -> List<u8> {
 // UTF-8, and their percent escapes are left to the search, which sees what those decode to.
 pub fn Form.counts_in(self, is_text_utf8: Bool, value: [u8]) -> Bool {
   match self {
-    :raw => value.utf8() is not none or not is_text_utf8
+    :raw => not is_text_utf8 or value.utf8() is not none
     :percent => value.utf8() is not none
     :base64 | :base64_unpadded | :base64_url | :base64_url_unpadded => true
   }

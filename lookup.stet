@@ -110,8 +110,7 @@ pub fn Lookup.find_listed(self, text: [u8]) -> List<Occurrence> {
   }
 
   is_utf8 = text.utf8() is not none
-  counted = @matches(text)
-    .filter(one => one.source.form.counts_in(is_utf8, @credentials[one.source.index].value))
+  counted = @matches(text).filter(one => @counts(one.source, is_utf8))
   prove every index, credential in @credentials {
     every form in Form.all {
       if form.counts_in(is_utf8, credential.value) {
@@ -123,13 +122,22 @@ pub fn Lookup.find_listed(self, text: [u8]) -> List<Occurrence> {
   counted.map(one => one.occurrence())
 }
 
-// Returns each place where a value is as it stands.
-pub fn Lookup.find_raw(self, text: [u8]) -> List<Occurrence> {
+// Returns each place where a value is as it stands, if it counts there. `text` may be a part or a
+// decoding of another, so the caller says whether to treat it as UTF-8.
+pub fn Lookup.find_raw(self, text: [u8], is_utf8: Bool) -> List<Occurrence> {
   claim every one in result {
-    @credentials.get(one.subject) is some(credential) and text.contains(credential.value)
+    @credentials.get(one.subject) is some(credential)
+      and text.contains(credential.value)
+      and one.end - one.start == credential.value.size
   }
 
-  @matches(text).filter(one => one.source.form is :raw).map(one => one.occurrence())
+  @matches(text)
+    .filter(one => one.source.form is :raw and @counts(one.source, is_utf8))
+    .map(one => one.occurrence())
+}
+
+fn Lookup.counts(self, source: Source, is_text_utf8: Bool) -> Bool {
+  source.form.counts_in(is_text_utf8, @credentials[source.index].value)
 }
 
 fn Lookup.matches(self, text: [u8]) -> List<Match> {

@@ -9,13 +9,13 @@ fn registered(value: Str) -> Credential {
 }
 
 test "occurrences that overlap are all found" {
-  found = lookup_of([registered("b-b"), registered("aba")]).find_raw("ababa-aba")
+  found = lookup_of([registered("b-b"), registered("aba")]).find_raw("ababa-aba", is_utf8: true)
   expect found.map(one => (one.start, one.end, one.subject)) == [(0, 3, 1), (2, 5, 1), (6, 9, 1)]
 }
 
 test "a value is found among long runs of its own byte" {
   run = "a".repeat(100)
-  found = lookup_of([registered(run)]).find_raw("{run},{run}a,{run[1..]},{run}")
+  found = lookup_of([registered(run)]).find_raw("{run},{run}a,{run[1..]},{run}", is_utf8: true)
   expect found.map(one => (one.start, one.end)) == [(0, 100), (101, 201), (102, 202), (303, 403)]
 }
 
@@ -67,7 +67,9 @@ test "a lookup finds what trying each form of each value would, in the same orde
   }
 
   lookup = lookup_of(credentials)
-  expect lookup.find_listed(text) == listed and lookup.find_raw(text) == raw
+  expect lookup.find_listed(text) == listed and lookup.find_raw(text, is_utf8: false) == raw
+  expect lookup.find_raw(text, is_utf8: true)
+    == raw.filter(one => values[one.subject].utf8() is not none)
   for value in values {
     expect lookup.indexes_of(value) == indexes.filter(index => values[index] == value)
   }
