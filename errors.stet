@@ -57,10 +57,16 @@ fn fixture_error(file: Str, take problem: Problem, scrubber: Scrubber) -> Fixtur
 }
 
 // Errors end up in logs, so they mustn't quote a credential either.
-fn printable(text: Str, scrubber: Scrubber, sites: [Site] = []) -> Text {
+fn printable(text: Str, scrubber: Scrubber, part: Part = :other) -> Text {
   claim is_printable(result, scrubber)
 
-  scrubber.scrub_text_at(text, sites) catch leak { withheld(leak) }
+  scrubber.scrub_text_part(part, text) catch leak { withheld(leak) }
+}
+
+// The method and the URL are scrubbed as one text, since together they could spell a credential.
+fn printable_line(request: Request, scrubber: Scrubber) -> Text {
+  before_url = "{request.method} "
+  printable(before_url + request.url, scrubber, :request_line(before_url.size))
 }
 
 // The whole body is scrubbed before it's cut or escaped, since either could hide a credential from
@@ -75,8 +81,8 @@ fn printable_body(request: Request, scrubber: Scrubber) -> Text {
     return "(withheld, since it's compressed)"
   }
 
-  sites = scrubber.to_mark(Part.of_body(request.headers, request.body), request.body)
-  scrubbed = scrubber.scrub_at(request.body, sites) catch leak { return withheld(leak) }
+  part = Part.of_body(request.headers, request.body)
+  scrubbed = scrubber.scrub_part(part, request.body) catch leak { return withheld(leak) }
   quoted = excerpt.of(scrubbed)
 
   // The escapes or the dots could spell a credential that the body doesn't have.

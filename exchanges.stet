@@ -95,14 +95,14 @@ fn scrub_request(request: Request, scrubber: Scrubber) -> Request fails Leak {
 
   claim if fails Leak { label } {
     scrubber.survives(label, request.method, [])
-      or survives_in(:url, request.url, label, scrubber)
+      or scrubber.survives_in(label, :url, request.url)
       or leaks(label, request.headers, request.body, scrubber)
   }
 
   (headers, body) = scrub_content(request.headers, request.body, scrubber)
   Request {
     method: scrubber.scrub(request.method),
-    url: scrubber.scrub_text_at(request.url, scrubber.to_mark(:url, request.url)),
+    url: scrubber.scrub_text_part(:url, request.url),
     headers,
     body,
   }
@@ -121,7 +121,7 @@ fn scrub_content(headers: Headers, body: [u8], scrubber: Scrubber) -> (Headers, 
 
   claim if fails Leak { label } { leaks(label, headers, body, scrubber) }
 
-  scrubbed_body = scrubber.scrub_at(body, scrubber.to_mark(Part.of_body(headers, body), body))
+  scrubbed_body = scrubber.scrub_part(Part.of_body(headers, body), body)
   var scrubbed_headers = Headers()
   for at, (name, value) in headers {
     invariant if has_no_credential(headers, body, scrubber)
@@ -132,11 +132,10 @@ fn scrub_content(headers: Headers, body: [u8], scrubber: Scrubber) -> (Headers, 
     // The old length would be wrong in a replay, and would give away the credential's.
     is_stale = scrubbed_body.size != body.size and name.equals_no_case_ascii("content-length")
     current = if is_stale { "{scrubbed_body.size}" } else { copy value }
-    sites = scrubber.to_mark(:header(name), current)
 
     // The new length could itself spell a value, and a marker there would be no length.
-    if is_stale and sites.is_empty() { scrubber.check(current) }
-    scrubbed_value = scrubber.scrub_text_at(current, sites)
+    if is_stale and scrubber.exposed(:header(name), current).is_empty() { scrubber.check(current) }
+    scrubbed_value = scrubber.scrub_text_part(:header(name), current)
     scrubbed_headers.push((scrubber.scrub(name), scrubbed_value))
   }
 

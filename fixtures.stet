@@ -11,7 +11,7 @@ import ./excerpt
 import ./exchanges { Exchange }
 import ./fixture_file
 import ./markers
-import ./places { Part, Site }
+import ./places { Part }
 import ./scrubber as scrubbing
 
 // The recorder's checks can't be bypassed.

@@ -21,8 +21,14 @@ internal fn Place.is_same_as(self, other: Place) -> Bool {
 
 pub data NamedPlace { label: Label, place: Place }
 
-// Which part of a request or a reply a text is.
-pub type Part = url | header(name: Str) | body(is_form: Bool)
+// Which part of a request or a reply a text is, which decides where its places are. A request line
+// is a method and then a URL, as an error quotes them. Any `other` text has no places.
+pub type Part =
+  | url
+  | request_line(url_start: Size)
+  | header(name: Str)
+  | body(is_form: Bool)
+  | other
 
 // A body with no content-type is read as a form too, unless it begins as JSON or markup does.
 pub fn Part.of_body(headers: [(Text, Text)], body: [u8]) -> Part {
@@ -39,10 +45,6 @@ pub fn Part.of_body(headers: [(Text, Text)], body: [u8]) -> Part {
 // One occurrence of a named place. The bytes from `start` up to `end` spell its value, and `text`
 // is what they decode to, or none if that isn't text.
 pub data Site { label: Label, start: Size, end: Size, text: Text?, is_number: Bool }
-
-pub fn Site.moved_by(self, offset: Size) -> Site {
-  Site { ..self, start: offset + @start, end: offset + @end }
-}
 
 pub fn Site.holds_marker(self) -> Bool { @text is some(text) and is_marker(text, @label) }
 
@@ -71,6 +73,7 @@ pub fn NamedPlace.sites(self, part: Part, bytes: [u8]) -> List<Site> {
     (:cookie(name), :header(header)) if header.equals_no_case_ascii("set-cookie") =>
       cookie_values(name, bytes, Span { start: 0, end: bytes.find_or_end(';') })
     (:parameter(name), :url) => url_values(name, bytes, whole)
+    (:parameter(name), :request_line(start)) => url_values(name, bytes, Span { ..whole, start })
     (:parameter(name), :header(header)) if header.equals_no_case_ascii("location") =>
       url_values(name, bytes, whole.trimmed(bytes))
     (:parameter(name), :body(true)) =>

@@ -54,6 +54,11 @@ test in_url {
   "a+b", "/?a+b=c&a%2Bb=d"                      => "/?a+b=c&a%2Bb=<d>"
 }
 
+test "a request line has parameters only in its URL" {
+  expect shown(:parameter("code"), :request_line(9), "M?code=a /?code=b") == "M?code=a /?code=<b>"
+  expect shown(:parameter("code"), :other, "/?code=a") == "/?code=a"
+}
+
 test "the only header with parameters is location" {
   expect shown(:parameter("code"), :header("Location"), " /?code=a ") == " /?code=<a> "
   expect shown(:parameter("code"), :header("referer"), "/?code=a") == "/?code=a"

@@ -11,23 +11,9 @@ data RequestKey { method: Text, url: List<u8>, body: List<u8> }
 fn RequestKey.of(request: Request, scrubber: Scrubber) -> RequestKey fails Leak {
   RequestKey {
     method: scrubber.scrub(request.method),
-    url: comparable(request.url, _ => :url, scrubber),
-    body: comparable(request.body, body => Part.of_body(request.headers, body), scrubber),
+    url: scrubber.comparable(request.url, _ => :url),
+    body: scrubber.comparable(request.body, body => Part.of_body(request.headers, body)),
   }
-}
-
-// Scrubs `bytes`, and gives each value at a place that place's own marker, so that all are alike.
-fn comparable(bytes: [u8], part_of: fn([u8]) -> Part, scrubber: Scrubber) -> List<u8> fails Leak {
-  var scrubbed = scrubber.scrub_at(bytes, scrubber.sites(part_of(bytes), bytes))
-
-  // As in a save, a marker can make a new place, if it takes a delimiter or a body's first byte.
-  while not scrubber.exposed(part_of(scrubbed), scrubbed).is_empty() {
-    scrubbed = scrubber.scrub_at(scrubbed, scrubber.sites(part_of(scrubbed), scrubbed))
-  }
-
-  // A stand-in that runs past the end of a place has left its own marker there.
-  sites = scrubber.sites(part_of(scrubbed), scrubbed)
-  if sites.is_empty() { scrubbed } else { scrubber.scrub_at(scrubbed, sites) }
 }
 
 pub type Replay { file: Text, scrubber: Scrubber, unused: Map<RequestKey, Deque<Reply>> }
@@ -77,10 +63,9 @@ pub fn Replay.reply_to(edit self, request: Request) -> Reply fails FixtureError 
   if edit @unused.get(key) is some(replies) and replies.pop_front() is some(reply) { return reply }
 
   scrubber = @scrubber_for(request)
-  sites = scrubber.to_mark(:url, request.url).map(site => site.moved_by(request.method.size + 1))
-  description = printable("{request.method} {request.url}", scrubber, sites)
-  body = printable_body(request, scrubber)
-  fail fixture_error(@file, :not_recorded(description, body), scrubber)
+  problem =
+    Problem.not_recorded(printable_line(request, scrubber), printable_body(request, scrubber))
+  fail fixture_error(@file, problem, scrubber)
 }
 
 // This is only for errors. A match that sought the request's values elsewhere would depend on them.

@@ -171,7 +171,7 @@ pub fn Scrubber.scrub(self, text: Str) -> Text fails Leak {
   claim if succeeds { @occurrences_in(result).is_empty() }
   claim if @occurrences_in(text).is_empty() { succeeds and result == text }
 
-  @scrub_text_at(text, [])
+  as_text(@scrub_at(text, []))
 }
 
 // Like `scrub`, for data that needn't be text.
@@ -189,7 +189,7 @@ pub fn Scrubber.scrub_bytes(self, bytes: [u8]) -> List<u8> fails Leak {
 }
 
 // Like `scrub_bytes`, and also puts each site's marker where it stands.
-internal fn Scrubber.scrub_at(self, bytes: [u8], sites: [Site]) -> List<u8> fails Leak {
+fn Scrubber.scrub_at(self, bytes: [u8], sites: [Site]) -> List<u8> fails Leak {
   claim if succeeds { @is_clean(result) and @occurrences_in(result).is_empty() }
   claim if @is_absent_from(bytes) and sites.is_empty() { succeeds and result == bytes }
   claim if @occurrences_in(bytes).is_empty() and sites.is_empty() { succeeds and result == bytes }
@@ -204,9 +204,9 @@ internal fn Scrubber.scrub_at(self, bytes: [u8], sites: [Site]) -> List<u8> fail
   scrubbed
 }
 
-internal fn Scrubber.scrub_text_at(self, text: Str, sites: [Site]) -> Text fails Leak {
-  // In a text, every occurrence and every site is whole characters.
-  @scrub_at(text, sites).into_text() else panic("scrubbing split a character")
+// In a text, every occurrence and every site is whole characters, so a scrub of it is text too.
+fn as_text(take scrubbed: List<u8>) -> Text {
+  scrubbed.into_text() else panic("scrubbing split a character")
 }
 
 // Fails if `bytes` has a credential in it.

@@ -39,25 +39,36 @@ pub fn Scrubber.name_place(edit self, label: Str, take place: Place) fails Place
 
   if @places.any(known => known.place.is_same_as(place)) { return }
   @places.push(NamedPlace { label: checked, place })
+
+  // Two places can have the very same bytes, as the parameters k and x?k do in #z=1&x?k=q7. The
+  // first of them gets its marker there, so that mustn't be whichever was named first.
   @places.sort_by(named => named.label[..])
 }
 
-// Returns the values at the named places of `bytes`, apart from those that are empty.
-internal fn Scrubber.sites(self, part: Part, bytes: [u8]) -> List<Site> {
+// Returns every value at the named places of `bytes`, even one that's already a marker.
+fn Scrubber.all_sites(self, part: Part, bytes: [u8]) -> List<Site> {
   @places.flat_map(named => named.sites(part, bytes))
 }
 
-// The same, without those that are just a marker.
+// Returns the values at the named places of `bytes` that have yet to be replaced.
 internal fn Scrubber.exposed(self, part: Part, bytes: [u8]) -> List<Site> {
-  @sites(part, bytes).filter(site => not site.holds_marker())
+  @all_sites(part, bytes).filter(site => not site.holds_marker())
 }
 
-// The same, each under the label whose marker it gets. A registered value keeps its own, whether
-// that's the value as it's written there or as it decodes.
-internal fn Scrubber.to_mark(self, part: Part, bytes: [u8]) -> List<Site> {
-  claim result.size == @exposed(part, bytes).size
+// Like `scrub_bytes`, and also replaces each exposed value. This is what's saved or quoted.
+internal fn Scrubber.scrub_part(self, part: Part, bytes: [u8]) -> List<u8> fails Leak {
+  @scrub_at(bytes, @with_own_labels(@exposed(part, bytes), bytes))
+}
 
-  var sites = @exposed(part, bytes)
+internal fn Scrubber.scrub_text_part(self, part: Part, text: Str) -> Text fails Leak {
+  as_text(@scrub_part(part, text))
+}
+
+// A registered value keeps its own label at a place, whether that's the value as it's written in
+// `bytes` or as it decodes.
+fn Scrubber.with_own_labels(self, take sites: List<Site>, bytes: [u8]) -> List<Site> {
+  claim result.size == (old sites).size
+
   for edit site in sites {
     if @label_of(bytes[site.start..site.end]) is some(label) {
       site.label = label
@@ -67,6 +78,22 @@ internal fn Scrubber.to_mark(self, part: Part, bytes: [u8]) -> List<Site> {
   }
 
   sites
+}
+
+// Like `scrub_bytes`, and gives every value at a place that place's marker, even one that's
+// registered or is another marker. This is what a replay compares, so that all such values match.
+internal fn Scrubber.comparable(self, bytes: [u8], part_of: fn([u8]) -> Part) -> List<u8>
+    fails Leak {
+  var scrubbed = @scrub_at(bytes, @all_sites(part_of(bytes), bytes))
+
+  // As in a save, a marker can make a new place, if it takes a delimiter or a body's first byte.
+  while not @exposed(part_of(scrubbed), scrubbed).is_empty() {
+    scrubbed = @scrub_at(scrubbed, @all_sites(part_of(scrubbed), scrubbed))
+  }
+
+  // A stand-in that runs past the end of a place has left its own marker there.
+  sites = @all_sites(part_of(scrubbed), scrubbed)
+  if sites.is_empty() { scrubbed } else { @scrub_at(scrubbed, sites) }
 }
 
 // Returns a scrubber for one fixture, in which the values that were found there are registered too.
@@ -91,6 +118,8 @@ internal fn Scrubber.with_values(self, sites: [Site]) -> Scrubber {
   }
 
   var extended = Scrubber { places: @places, hidden: Hidden(copy @search()) }
+
+  // A value that was found under several labels takes the first in byte order.
   sorted = sites.sorted_by(site => site.label[..])
   for at, site in sorted {
     invariant every done in sorted[..at] {
