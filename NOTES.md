@@ -1,6 +1,9 @@
 # Notes
 ## Open questions
-None.
+1. What should happen if two places have the very same bytes, and the label that sorts first has
+   `__SCRUBBED_` in it? Today a save or a replay never ends, since the other place doesn't take that
+   label's marker for one. To see it, name the parameter `k` as `__SCRUBBED_a__` and `x?k` as `b`,
+   and save a request to `/#z=1&x?k=q7`. Refusing such a label would end it, but is a new rule.
 
 ## Rules that must always hold
 1. No credential that I registered reaches the disk: not raw, not in base64, not percent-encoded,

@@ -3,6 +3,7 @@
 part exchanges_terms
 
 import ./places { Part, Site }
+import ./rounds { Scrubbable }
 import ./scrubber { Leak, Scrubber }
 
 // Names and values, in order. A name may repeat, as set-cookie does.
@@ -11,13 +12,6 @@ pub type Headers = List<(Text, Text)>
 pub data Request { method: Text = "GET", url: Text, headers: Headers = [], body: List<u8> = [] }
 pub data Reply { status: u16 = 200, headers: Headers = [], body: List<u8> = [] }
 pub data Exchange { request: Request, reply: Reply }
-
-// Returns the values at its named places that have yet to be replaced.
-pub fn Exchange.exposed(self, scrubber: Scrubber) -> List<Site> {
-  claim result.is_empty() == @has_nothing_exposed(scrubber)
-
-  @request.exposed(scrubber) + exposed_in(@reply.headers, @reply.body, scrubber)
-}
 
 internal fn Request.exposed(self, scrubber: Scrubber) -> List<Site> {
   scrubber.exposed(:url, @url) + exposed_in(@headers, @body, scrubber)
@@ -41,38 +35,30 @@ pub fn scrub(exchange: Exchange, scrubber: Scrubber) -> Exchange fails Leak {
 
   claim if fails Leak { label } { exchange.leaks(label, scrubber) }
 
-  prove exchange.becomes(exchange, 0, scrubber)
-
-  spec var rounds = 1
-
-  // A marker that takes a delimiter with it changes what's at a place, and the next save would
-  // replace that. This ends, since each round uses up bytes that are no marker's, or joins markers.
-  var scrubbed = scrub_once(exchange, scrubber)
-  while not scrubbed.exposed(scrubber).is_empty() {
-    invariant scrubbed.exposed(scrubber).is_empty() or exchange.becomes(scrubbed, rounds, scrubber)
-    invariant if exchange.has_no_credential(scrubber) and exchange.has_nothing_exposed(scrubber) {
-      scrubbed == exchange
-    }
-
-    scrubbed = scrub_once(scrubbed, scrubber)
-    spec rounds += 1
-  }
-
-  scrubbed
+  rounds.scrub(exchange, scrubber)
 }
 
-// Each part is scrubbed before it's put in a file's format, where a marker could break that format.
-fn scrub_once(exchange: Exchange, scrubber: Scrubber) -> Exchange fails Leak {
-  claim if succeeds { result.is_clean(scrubber) }
-  claim if exchange.has_no_credential(scrubber) and exchange.has_nothing_exposed(scrubber) {
-    succeeds and result == exchange
+pub Exchange is Scrubbable {
+  // Each part is scrubbed before it's put in a file's format, where a marker could break that
+  // format.
+  fn scrub_once(self, scrubber: Scrubber) -> Exchange fails Leak {
+    claim if succeeds { result.is_clean(scrubber) }
+    claim if @has_no_credential(scrubber) and @has_nothing_exposed(scrubber) {
+      succeeds and result == self
+    }
+
+    claim if fails Leak { label } { @leaks_at_once(label, scrubber) }
+
+    (headers, body) = scrub_content(@reply.headers, @reply.body, scrubber)
+    reply = Reply { status: @reply.status, headers, body }
+    Exchange { request: scrub_request(@request, scrubber), reply }
   }
 
-  claim if fails Leak { label } { exchange.leaks_at_once(label, scrubber) }
+  fn exposed(self, scrubber: Scrubber) -> List<Site> {
+    claim result.is_empty() == @has_nothing_exposed(scrubber)
 
-  (headers, body) = scrub_content(exchange.reply.headers, exchange.reply.body, scrubber)
-  reply = Reply { status: exchange.reply.status, headers, body }
-  Exchange { request: scrub_request(exchange.request, scrubber), reply }
+    @request.exposed(scrubber) + exposed_in(@reply.headers, @reply.body, scrubber)
+  }
 }
 
 fn scrub_request(request: Request, scrubber: Scrubber) -> Request fails Leak {

@@ -48,21 +48,9 @@ pub spec fn Exchange.leaks(self, label: [u8], scrubber: Scrubber) -> Bool {
   opaque
 
   any later: Exchange {
-    any rounds: Rounds {
-      @becomes(later, rounds.count, scrubber) and later.leaks_at_once(label, scrubber)
+    any taken: Rounds {
+      rounds.becomes(self, later, taken.count, scrubber) and later.leaks_at_once(label, scrubber)
     }
-  }
-}
-
-// Whether it's `later` after this many rounds, each of which left a value at a place.
-spec fn Exchange.becomes(self, later: Exchange, rounds: Int, scrubber: Scrubber) -> Bool {
-  decreases rounds
-
-  if rounds <= 0 { return later == self }
-  not later.exposed(scrubber).is_empty() and any earlier: Exchange {
-    @becomes(earlier, rounds - 1, scrubber)
-      and scrub_once(earlier, scrubber) returns next
-      and next == later
   }
 }
 

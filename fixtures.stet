@@ -11,7 +11,8 @@ import ./excerpt
 import ./exchanges { Exchange }
 import ./fixture_file
 import ./markers
-import ./places { Part }
+import ./places { ContentType, Part, Site }
+import ./rounds { Scrubbable }
 import ./scrubber as scrubbing
 
 // The recorder's checks can't be bypassed.

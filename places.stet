@@ -30,16 +30,31 @@ pub type Part =
   | body(is_form: Bool)
   | other
 
-// A body with no content-type is read as a form too, unless it begins as JSON or markup does.
 pub fn Part.of_body(headers: [(Text, Text)], body: [u8]) -> Part {
-  types = headers.filter(((name, _)) => name.equals_no_case_ascii("content-type"))
-  if types.is_empty() {
-    return :body(body.trim_start_chars(blanks).first() is not some('{' | '[' | '<'))
-  }
+  ContentType.of(headers).part(body)
+}
 
-  :body(types.any(((_, value)) => {
+// What its headers say that a body is. If there are several content-types, any can make it a form.
+pub type ContentType = form | not_form | missing
+
+pub fn ContentType.of(headers: [(Text, Text)]) -> ContentType {
+  types = headers.filter(((name, _)) => name.equals_no_case_ascii("content-type"))
+  if types.is_empty() { return :missing }
+
+  is_form = types.any(((_, value)) => {
     value.cut(';').0.trim().equals_no_case_ascii("application/x-www-form-urlencoded")
-  }))
+  })
+
+  if is_form { :form } else { :not_form }
+}
+
+// A body with no content-type is read as a form too, unless it begins as JSON or markup does.
+pub fn ContentType.part(self, body: [u8]) -> Part {
+  :body(match self {
+    :form => true
+    :not_form => false
+    :missing => body.trim_start_chars(blanks).first() is not some('{' | '[' | '<')
+  })
 }
 
 // One occurrence of a named place. The bytes from `start` up to `end` spell its value, and `text`

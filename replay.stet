@@ -11,9 +11,38 @@ data RequestKey { method: Text, url: List<u8>, body: List<u8> }
 fn RequestKey.of(request: Request, scrubber: Scrubber) -> RequestKey fails Leak {
   RequestKey {
     method: scrubber.scrub(request.method),
-    url: scrubber.comparable(request.url, _ => :url),
-    body: scrubber.comparable(request.body, body => Part.of_body(request.headers, body)),
+    url: comparable(:url, request.url, scrubber),
+    body: comparable(:body(ContentType.of(request.headers)), request.body, scrubber),
   }
+}
+
+// A request's URL or body, as it's scrubbed for comparing. A marker can change whether a body is a
+// form, so its part is worked out again in each round.
+data Compared { field: Field, bytes: List<u8> }
+type Field = url | body(ContentType)
+
+fn Compared.part(self) -> Part {
+  match @field {
+    :url => :url
+    :body(content_type) => content_type.part(@bytes)
+  }
+}
+
+Compared is Scrubbable {
+  fn scrub_once(self, scrubber: Scrubber) -> Compared fails Leak {
+    Compared { field: @field, bytes: scrubber.make_alike(@part(), @bytes) }
+  }
+
+  fn exposed(self, scrubber: Scrubber) -> List<Site> { scrubber.exposed(@part(), @bytes) }
+}
+
+// Scrubs `bytes`, and gives each value at a place that place's own marker, so that all are alike.
+fn comparable(field: Field, bytes: [u8], scrubber: Scrubber) -> List<u8> fails Leak {
+  scrubbed = rounds.scrub(Compared { field, bytes }, scrubber)
+  if scrubber.all_sites(scrubbed.part(), scrubbed.bytes).is_empty() { return scrubbed.bytes }
+
+  // A stand-in that runs past the end of a place has left its own marker there.
+  scrubbed.scrub_once(scrubber).bytes
 }
 
 pub type Replay { file: Text, scrubber: Scrubber, unused: Map<RequestKey, Deque<Reply>> }

@@ -46,7 +46,7 @@ pub fn Scrubber.name_place(edit self, label: Str, take place: Place) fails Place
 }
 
 // Returns every value at the named places of `bytes`, even one that's already a marker.
-fn Scrubber.all_sites(self, part: Part, bytes: [u8]) -> List<Site> {
+internal fn Scrubber.all_sites(self, part: Part, bytes: [u8]) -> List<Site> {
   @places.flat_map(named => named.sites(part, bytes))
 }
 
@@ -64,6 +64,12 @@ internal fn Scrubber.scrub_text_part(self, part: Part, text: Str) -> Text fails 
   as_text(@scrub_part(part, text))
 }
 
+// Like `scrub_bytes`, and gives every value at a place that place's marker, even one that's
+// registered or is another marker. This is what a replay compares, so that all such values match.
+internal fn Scrubber.make_alike(self, part: Part, bytes: [u8]) -> List<u8> fails Leak {
+  @scrub_at(bytes, @all_sites(part, bytes))
+}
+
 // A registered value keeps its own label at a place, whether that's the value as it's written in
 // `bytes` or as it decodes.
 fn Scrubber.with_own_labels(self, take sites: List<Site>, bytes: [u8]) -> List<Site> {
@@ -78,22 +84,6 @@ fn Scrubber.with_own_labels(self, take sites: List<Site>, bytes: [u8]) -> List<S
   }
 
   sites
-}
-
-// Like `scrub_bytes`, and gives every value at a place that place's marker, even one that's
-// registered or is another marker. This is what a replay compares, so that all such values match.
-internal fn Scrubber.comparable(self, bytes: [u8], part_of: fn([u8]) -> Part) -> List<u8>
-    fails Leak {
-  var scrubbed = @scrub_at(bytes, @all_sites(part_of(bytes), bytes))
-
-  // As in a save, a marker can make a new place, if it takes a delimiter or a body's first byte.
-  while not @exposed(part_of(scrubbed), scrubbed).is_empty() {
-    scrubbed = @scrub_at(scrubbed, @all_sites(part_of(scrubbed), scrubbed))
-  }
-
-  // A stand-in that runs past the end of a place has left its own marker there.
-  sites = @all_sites(part_of(scrubbed), scrubbed)
-  if sites.is_empty() { scrubbed } else { @scrub_at(scrubbed, sites) }
 }
 
 // Returns a scrubber for one fixture, in which the values that were found there are registered too.
