@@ -2,6 +2,10 @@
 
 const max_size = 100
 
+// At worst, each of 100 bytes is shown as four, such as \x00, and three dots follow. This doesn't
+// use `max_size`, so that a slip there can't loosen it.
+pub spec fn is_short(text: [u8]) -> Bool { text.size <= 100 * 4 + 3 }
+
 pub spec fn has_no_control(text: [u8]) -> Bool {
   every byte in text { byte >= 0x20 and byte != 0x7f }
 }
@@ -9,7 +13,7 @@ pub spec fn has_no_control(text: [u8]) -> Bool {
 // Returns the first 100 bytes, or fewer if that would split a character, with escapes for those
 // that a log can't show. If any are left out, `...` follows.
 pub fn of(bytes: [u8]) -> Text {
-  claim result.size <= 403 and has_no_control(result)
+  claim is_short(result) and has_no_control(result)
   claim result.is_empty() == bytes.is_empty()
 
   var shown = "", at = 0

@@ -2,7 +2,7 @@
 
 pub module
 
-part errors, folder, recorder, replay
+part errors, folder, quotes, recorder, replay
 
 import grants
 import system { FsError }

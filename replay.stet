@@ -79,10 +79,9 @@ pub fn Replay.load(file: Str, take scrubber: Scrubber) -> Replay fails FixtureEr
 pub fn Replay.reply_to(edit self, request: Request) -> Reply fails FixtureError uses nothing {
   claim if fails FixtureError(error) { error.is_printable((old self).scrubber_for(request)) }
 
-  // Whatever was sent, its quote fits on a line. Only a long label can make a notice longer.
+  // Whatever was sent, its quote fits on a line.
   claim if fails FixtureError { problem: :not_recorded(_, body), .. } {
-    excerpt.has_no_control(body)
-      and (body.size <= 403 or is_withheld(body, (old self).scrubber_for(request)))
+    fits_on_a_line(body, (old self).scrubber_for(request))
   }
 
   key = RequestKey.of(request, @scrubber) catch leak {
