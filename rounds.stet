@@ -12,6 +12,8 @@ pub trait Scrubbable {
 }
 
 pub fn scrub<T: Scrubbable + Equal + Owned>(original: T, scrubber: Scrubber) -> T fails Leak {
+  claim if succeeds { result.exposed(scrubber).is_empty() }
+
   prove becomes(original, original, 0, scrubber)
   spec var count = 1
 

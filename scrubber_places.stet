@@ -61,6 +61,8 @@ internal fn Scrubber.scrub_part(self, part: Part, bytes: [u8]) -> List<u8> fails
 }
 
 internal fn Scrubber.scrub_text_part(self, part: Part, text: Str) -> Text fails Leak {
+  claim if part is :other and @is_absent_from(text) { succeeds and result == text }
+
   as_text(@scrub_part(part, text))
 }
 

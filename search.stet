@@ -19,7 +19,7 @@ const min_size_in_base64 = 3
 
 // The decodings that have led to a text. `charset` is UTF-8 if that text and each one on the way is
 // all UTF-8. That only matters to a value in Latin-1, so it's none if there's no such value.
-data Layers { count: Int = 0, has_base64: Bool = false, charset: Charset? }
+data Layers { count: Size = 0, has_base64: Bool = false, charset: Charset? }
 
 // Returns these layers and one more, which gave `decoded`.
 fn Layers.with_decoding(self, encoding: Encoding, decoded: [u8]) -> Layers {
