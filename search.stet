@@ -151,12 +151,7 @@ fn Search.find_in_stretch(self, stretch: [u8], layers: Layers) -> List<Occurrenc
 
   var found = @find_bare(stretch, layers)
   if layers.count >= max_layers { return found }
-  for encoding in encodings.all {
-    invariant @explains(found, stretch, layers)
-
-    found.append(@find_in_pieces(encoding, stretch, layers))
-  }
-
+  found.append(@find_in_decodings(stretch, layers))
   without_overreach(found, stretch)
 }
 
@@ -170,29 +165,28 @@ fn Search.find_bare(self, stretch: [u8], layers: Layers) -> List<Occurrence> {
     .filter(one => not layers.has_base64 or one.end - one.start >= min_size_in_base64)
 }
 
-// Decodes each piece of `stretch` that's worth it, and looks there.
-fn Search.find_in_pieces(
-  self,
-  encoding: Encoding,
-  stretch: [u8],
-  layers: Layers,
-) -> List<Occurrence> {
-  claim if layers.count < 3 and encodings.all.has(encoding) { @explains(result, stretch, layers) }
+// Decodes each piece of `stretch` in each way that's worth it, and looks there.
+fn Search.find_in_decodings(self, stretch: [u8], layers: Layers) -> List<Occurrence> {
+  proved require layers.count < 3
+  claim @explains(result, stretch, layers)
 
-  var found = List<Occurrence>(), start = 0
-  while start < stretch.size {
-    invariant if layers.count < 3 and encodings.all.has(encoding) {
-      @explains(found, stretch, layers)
-    }
+  var found = List<Occurrence>()
+  for encoding in encodings.all {
+    invariant @explains(found, stretch, layers)
 
-    end = encoding.end_of_piece(stretch, start)
-    if @is_worth_decoding(stretch[start..end], encoding, layers) {
-      for one in @find_under(encoding, stretch[start..end], layers) {
-        found.push(one.moved_by(start))
+    var start = 0
+    while start < stretch.size {
+      invariant @explains(found, stretch, layers)
+
+      end = encoding.end_of_piece(stretch, start)
+      if @is_worth_decoding(stretch[start..end], encoding, layers) {
+        for one in @find_under(encoding, stretch[start..end], layers) {
+          found.push(one.moved_by(start))
+        }
       }
-    }
 
-    start = end
+      start = end
+    }
   }
 
   found
