@@ -1,4 +1,4 @@
-import ./scrubber { scrubber_of }
+import ./helpers { scrubber_of }
 
 fn exchange_with(text: Str) -> Exchange {
   headers: Headers = [("x-{text}", "a"), ("cookie", "id={text}")]

@@ -1,28 +1,9 @@
 // Saving with named places, from what's captured to what a reader gets back.
 
 import json
-import ./scrubber { forms_of, with_places }
+import ./helpers { form_type, forms_of, received, save, saved, sent, with_places }
 
 with FixtureFolder = FakeFolder {}
-
-fn save(exchanges: [Exchange], scrubber: Scrubber, file: Str = "a.json") {
-  var recorder = Recorder.new()
-  for exchange in exchanges { recorder.capture(exchange.request, exchange.reply) }
-  recorder.save(file, scrubber)
-}
-
-fn saved(exchanges: [Exchange], scrubber: Scrubber) -> List<Exchange> {
-  save(exchanges, scrubber)
-  fixture_file.decode(FixtureFolder.files["a.json"])
-}
-
-fn sent(url: Str, headers: Headers = [], body: [u8] = []) -> Exchange {
-  Exchange { request: Request { url, headers, body }, reply: Reply {} }
-}
-
-fn received(headers: Headers, body: [u8] = []) -> Exchange {
-  Exchange { request: Request { url: "/" }, reply: Reply { headers, body } }
-}
 
 test "a value at a place is replaced in earlier exchanges too, and in no other fixture" {
   scrubber = with_places([("key", :header("X-Api-Key"))])
@@ -191,8 +172,6 @@ test "a parameter is found in a form and in a redirect, and its decoded value is
     },
   ]
 }
-
-const form_type: Headers = [("content-type", "application/x-www-form-urlencoded")]
 
 test "the last value of a form that ends in a line feed is sought without it" {
   captured = [

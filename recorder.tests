@@ -4,17 +4,11 @@ import gzip
 import sim
 import system { FakeDisk }
 import tasks
-import ./scrubber { forms_of, scrubber_of }
+import ./helpers { answered, forms_of, read_back, received, save, saved, scrubber_of }
 
 with FixtureFolder = FakeFolder {}, Fs, Disk, FileInfo, FileControl = FakeDisk.new()
 
 const password = "p?~ss/w\"rd>"
-
-fn recorder_of(body: [u8]) -> Recorder {
-  var recorder = Recorder.new()
-  recorder.capture(Request { url: "/" }, Reply { body })
-  recorder
-}
 
 test "a fixture has markers where the credentials were" {
   var recorder = Recorder.new(), scrubber = scrubber_of([("password", password)])
@@ -32,26 +26,25 @@ test "a fixture has markers where the credentials were" {
   scrubber.register("session", "s-77a1")  // Only the reply revealed it.
   recorder.save("login.json", scrubber)
 
-  saved = FixtureFolder.text("login.json") else panic("it wasn't saved")
-  expect saved.contains(`"Basic YW46__SCRUBBED_password__"`)
-  expect saved.contains(`"id=__SCRUBBED_session__"`)
-  expect saved.count("__SCRUBBED_password__") == 7
-  for form in forms_of(password) + forms_of("s-77a1") { expect not saved.contains(form) }
+  text = FixtureFolder.text("login.json") else panic("it wasn't saved")
+  expect text.contains(`"Basic YW46__SCRUBBED_password__"`)
+  expect text.contains(`"id=__SCRUBBED_session__"`)
+  expect text.count("__SCRUBBED_password__") == 7
+  for form in forms_of(password) + forms_of("s-77a1") { expect not text.contains(form) }
 }
 
 test "a reader gets back each exchange in order, with a marker for each form" {
   form = forms_of(password)[each(0..6)]
-  var recorder = Recorder.new(), expected = List<Exchange>()
+  var captured = List<Exchange>(), expected = List<Exchange>()
 
   // The file holds the first body as escaped text, and the second as base64.
   for start in [concat(["\"\n"]), concat([[0xff]])] {
-    recorder.capture(Request { url: "/", body: start }, Reply { body: concat([start, form]) })
-    reply = Reply { body: concat([start, "__SCRUBBED_password__"]) }
-    expected.push(Exchange { request: Request { url: "/", body: start }, reply })
+    request = Request { url: "/", body: start }
+    captured.push(answered(request, concat([start, form])))
+    expected.push(answered(request, concat([start, "__SCRUBBED_password__"])))
   }
 
-  recorder.save("a.json", scrubber_of([("password", password)]))
-  expect fixture_file.decode(FixtureFolder.files["a.json"]) == expected
+  expect saved(captured, scrubber_of([("password", password)])) == expected
 }
 
 test "a value that would survive is refused by label and file, and the old fixture stays" {
@@ -63,10 +56,10 @@ test "a value that would survive is refused by label and file, and the old fixtu
     ("//79", concat([[0xff, 0xfe, 0xfd]])),
   )
 
-  recorder_of("old").save("a.json", Scrubber.new())
+  save([received([], "old")], Scrubber.new())
   before = FixtureFolder.files
   scrubber = scrubber_of([("other", "tok-123"), ("key", value), ("last", "s-77a1")])
-  expect recorder_of(body).save("a.json", scrubber) fails FixtureError {
+  expect save([received([], body)], scrubber) fails FixtureError {
     file: "a.json",
     problem: :leak("key"),
   }
@@ -74,25 +67,24 @@ test "a value that would survive is refused by label and file, and the old fixtu
   expect FixtureFolder.files == before
 }
 
-fn refusal(recorder: Recorder, file: Str, value: Str) -> Text {
-  recorder.save(file, scrubber_of([("key", value)])) catch e { return "{e}" }
+// Returns the message that a save fails with, if `value` is registered.
+fn save_error(exchanges: [Exchange], file: Str, value: Str) -> Text {
+  save(exchanges, scrubber_of([("key", value)]), file) catch e { return "{e}" }
   "saved"
 }
 
 test "a credential in the file's name is refused, and isn't quoted" {
-  expect refusal(Recorder.new(), "tok-123.json", "tok-123")
+  expect save_error([], "tok-123.json", "tok-123")
     == "fixture __SCRUBBED_key__.json: the value of key would survive scrubbing"
-  expect refusal(Recorder.new(), "../tok-123", "tok-123")
+  expect save_error([], "../tok-123", "tok-123")
     == "fixture ../__SCRUBBED_key__: a fixture's name has to be that of one file, with no folder"
-  expect not refusal(Recorder.new(), "SCRUBBED.json", "SCRUBBED").contains("SCRUBBED")
+  expect not save_error([], "SCRUBBED.json", "SCRUBBED").contains("SCRUBBED")
   expect FixtureFolder.save never called
 }
 
 test "a compressed body is refused" {
-  var recorder = recorder_of("plain")
-  reply = Reply { headers: [("content-encoding", "gzip")], body: [0x1f, 0x8b] }
-  recorder.capture(Request { url: "/" }, reply)
-  expect recorder.save("a.json", Scrubber.new()) fails FixtureError {
+  captured = [received([], "plain"), received([("content-encoding", "gzip")], [0x1f, 0x8b])]
+  expect save(captured, Scrubber.new()) fails FixtureError {
     file: "a.json",
     problem: :compressed_body,
   }
@@ -113,9 +105,11 @@ test "a gzip body is refused, whatever its headers say" {
     ("content-type", "application/octet-stream"),
   )
 
-  var recorder = Recorder.new()
-  recorder.capture(Request { url: "/" }, Reply { headers: [header], body })
-  expect recorder.save("a.json", scrubber) fails FixtureError { problem: :compressed_body, .. }
+  expect save([received([header], body)], scrubber) fails FixtureError {
+    problem: :compressed_body,
+    ..,
+  }
+
   expect FixtureFolder.save never called
 }
 
@@ -132,7 +126,7 @@ test "zlib, zstd and LZ4 are refused in their less common layouts too" {
   )
 
   body = codec.from_hex(hex) else panic("it isn't hex")
-  expect recorder_of(body).save("a.json", scrubber_of([("key", value)])) fails FixtureError {
+  expect save([received([], body)], scrubber_of([("key", value)])) fails FixtureError {
     problem: :compressed_body,
     ..,
   }
@@ -153,11 +147,11 @@ fn disk_has_no_credential() -> Bool {
 test "saves that race, fail and crash leave a whole fixture, and never a credential" {
   scrubber = scrubber_of([("password", password)])
   with FixtureFolder = DiskFolder.new(grants.fake_folder()) {
-    recorder_of("0 {password}").save("a.json", scrubber)
+    save([received([], "0 {password}")], scrubber)
     always(disk_has_no_credential, () => {
       simulate(() => sim.with_crashes(() => {
         _ = tasks.map([1, 2], number => {
-          recorder_of("{number} {forms_of(password)[number]}").save("a.json", scrubber) catch _ {}
+          save([received([], "{number} {forms_of(password)[number]}")], scrubber) catch _ {}
         })
       }))
 
@@ -176,13 +170,11 @@ test "each save has all that was captured so far, and only its own scrubber's ma
   recorder.capture(Request { url: "/b" }, Reply {})
   recorder.save("two.json", scrubber_of([("api", "tok-123")]))
 
-  expect fixture_file.decode(FixtureFolder.files["one.json"]).map(one => one.request.url)
-    == ["/a?k=__SCRUBBED_key__"]
-  expect fixture_file.decode(FixtureFolder.files["two.json"]).map(one => one.request.url)
-    == ["/a?k=__SCRUBBED_api__", "/b"]
+  expect read_back("one.json").map(one => one.request.url) == ["/a?k=__SCRUBBED_key__"]
+  expect read_back("two.json").map(one => one.request.url) == ["/a?k=__SCRUBBED_api__", "/b"]
 }
 
 test "the refusal of a gzip body says what to do" {
-  expect refusal(recorder_of(gzip.compress("plain")), "a.json", "tok-123")
+  expect save_error([received([], gzip.compress("plain"))], "a.json", "tok-123")
     == "fixture a.json: a compressed body can't be scrubbed, so unpack it before it's captured"
 }

@@ -1,16 +1,5 @@
 import codec
-
-pub fn scrubber_of(credentials: [(Str, Str)]) -> Scrubber {
-  var scrubber = Scrubber.new()
-  for (label, value) in credentials { scrubber.register(label, value) }
-  scrubber
-}
-
-pub fn with_places(places: [(Str, Place)], credentials: [(Str, Str)] = []) -> Scrubber {
-  var scrubber = scrubber_of(credentials)
-  for (label, place) in places { scrubber.name_place(label, place) }
-  scrubber
-}
+import ./helpers { forms_of, in_either_order, scrubber_of }
 
 // What a scrub makes of a text, before it checks that.
 pub fn unchecked_scrub(scrubber: Scrubber, text: Str) -> List<u8> {
@@ -37,7 +26,7 @@ test "bytes that aren't text are scrubbed too" {
 test "credentials that overlap leave no piece behind, in either order" {
   a = ("a", "one-two")
   b = ("b", each("two-three", "two"))
-  scrubber = if each(true, false) { scrubber_of([a, b]) } else { scrubber_of([b, a]) }
+  scrubber = in_either_order(a, b)
   expect scrubber.scrub("<one-two-three>")
     == if b.1 == "two" { "<__SCRUBBED_a__-three>" } else { "<__SCRUBBED_a____SCRUBBED_b__>" }
 }
@@ -90,21 +79,8 @@ test "each base64 and percent-encoded form is replaced, padding and all" {
 test "a credential that's another's base64 keeps its own marker, in either order" {
   a = ("password", "hunter")
   b = ("encoded", "aHVudGVy")
-  scrubber = if each(true, false) { scrubber_of([a, b]) } else { scrubber_of([b, a]) }
+  scrubber = in_either_order(a, b)
   expect scrubber.scrub("hunter aHVudGVy") == "__SCRUBBED_password__ __SCRUBBED_encoded__"
-}
-
-// The forms of SPEC.md, made without the package's help.
-pub fn forms_of(value: Str) -> List<Text> {
-  padded = codec.base64(value)
-  url_safe = padded.replace("+", "-").replace("/", "_")
-  var percent = ""
-  for byte in value.bytes {
-    is_kept = byte.is_letter() or byte.is_digit() or "-._~".has(byte)
-    percent.add(if is_kept { "{Char(byte)}" } else { "%{codec.hex([byte]).upper_ascii()}" })
-  }
-
-  [copy value, padded, padded.replace("=", ""), url_safe, url_safe.replace("=", ""), percent]
 }
 
 type Value = Text where not it.is_empty()
@@ -156,10 +132,6 @@ test "a refusal is worded with the label alone" {
   expect "{Leak { label: "key" }}" == "the value of key would survive scrubbing"
   expect "{RegisterError.empty_value("key")}" == "the value of key is empty"
   expect "{RegisterError.already_registered("key")}" == "that value is already registered as key"
-}
-
-fn in_either_order(a: (Str, Str), b: (Str, Str)) -> Scrubber {
-  if each(true, false) { scrubber_of([a, b]) } else { scrubber_of([b, a]) }
 }
 
 test "a value with percent escapes also counts as the text that it decodes to" {

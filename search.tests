@@ -1,7 +1,8 @@
 import codec
 import json
+import ./helpers { scrubber_of }
 import ./markers { marker }
-import ./scrubber { Leak, Scrubber, scrubber_of, unchecked_scrub }
+import ./scrubber { Leak, Scrubber, unchecked_scrub }
 
 fn scrubbed(value: Str, text: Str) -> Text {
   scrubber_of([("key", value)]).scrub(text).replace("__SCRUBBED_key__", "#")

@@ -1,6 +1,6 @@
 import json
+import ./helpers { scrubber_of }
 import ./markers { marker }
-import ./scrubber { scrubber_of }
 
 test is_overreach {
   `pw\`, ""         => false
