@@ -10,6 +10,8 @@ with FixtureFolder = FakeFolder {}, Fs, Disk, FileInfo, FileControl = FakeDisk.n
 
 const password = "p?~ss/w\"rd>"
 
+// What's saved.
+
 test "a fixture has markers where the credentials were" {
   var recorder = Recorder.new(), scrubber = scrubber_of([("password", password)])
   recorder.capture(
@@ -47,6 +49,25 @@ test "a reader gets back each exchange in order, with a marker for each form" {
   expect saved(captured, scrubber_of([("password", password)])) == expected
 }
 
+test "each save has all that was captured so far, and only its own scrubber's markers" {
+  var recorder = Recorder.new()
+  recorder.capture(Request { url: "/a?k=tok-123" }, Reply {})
+  recorder.save("one.json", scrubber_of([("key", "tok-123")]))
+  recorder.capture(Request { url: "/b" }, Reply {})
+  recorder.save("two.json", scrubber_of([("api", "tok-123")]))
+
+  expect read_back("one.json").map(one => one.request.url) == ["/a?k=__SCRUBBED_key__"]
+  expect read_back("two.json").map(one => one.request.url) == ["/a?k=__SCRUBBED_api__", "/b"]
+}
+
+// Refusals.
+
+// Returns the message that a save fails with, if `value` is registered.
+fn save_error(exchanges: [Exchange], file: Str, value: Str) -> Text {
+  save(exchanges, scrubber_of([("key", value)]), file) catch e { return "{e}" }
+  "saved"
+}
+
 test "a value that would survive is refused by label and file, and the old fixture stays" {
   // These are spelled by the marker, a word of the format, its escapes and its base64.
   (value, body) = each(
@@ -67,12 +88,6 @@ test "a value that would survive is refused by label and file, and the old fixtu
   expect FixtureFolder.files == before
 }
 
-// Returns the message that a save fails with, if `value` is registered.
-fn save_error(exchanges: [Exchange], file: Str, value: Str) -> Text {
-  save(exchanges, scrubber_of([("key", value)]), file) catch e { return "{e}" }
-  "saved"
-}
-
 test "a credential in the file's name is refused, and isn't quoted" {
   expect save_error([], "tok-123.json", "tok-123")
     == "fixture __SCRUBBED_key__.json: the value of key would survive scrubbing"
@@ -90,6 +105,11 @@ test "a compressed body is refused" {
   }
 
   expect FixtureFolder.save never called
+}
+
+test "the refusal of a gzip body says what to do" {
+  expect save_error([received([], gzip.compress("plain"))], "a.json", "tok-123")
+    == "fixture a.json: a compressed body can't be scrubbed, so unpack it before it's captured"
 }
 
 test "a gzip body is refused, whatever its headers say" {
@@ -132,6 +152,8 @@ test "zlib, zstd and LZ4 are refused in their less common layouts too" {
   }
 }
 
+// The folder.
+
 test "a folder that fails is reported" {
   FixtureFolder.save.answer_next(each(:timed_out, :canceled, :malformed))
   expect Recorder.new().save("a", Scrubber.new()) fails FixtureError { problem: :no_answer, .. }
@@ -161,20 +183,4 @@ test "saves that race, fail and crash leave a whole fixture, and never a credent
 
   [exchange] = fixture_file.decode(Fs.files["a.json"]) else panic("it should have one exchange")
   expect exchange.reply.body[1..] == " __SCRUBBED_password__".bytes
-}
-
-test "each save has all that was captured so far, and only its own scrubber's markers" {
-  var recorder = Recorder.new()
-  recorder.capture(Request { url: "/a?k=tok-123" }, Reply {})
-  recorder.save("one.json", scrubber_of([("key", "tok-123")]))
-  recorder.capture(Request { url: "/b" }, Reply {})
-  recorder.save("two.json", scrubber_of([("api", "tok-123")]))
-
-  expect read_back("one.json").map(one => one.request.url) == ["/a?k=__SCRUBBED_key__"]
-  expect read_back("two.json").map(one => one.request.url) == ["/a?k=__SCRUBBED_api__", "/b"]
-}
-
-test "the refusal of a gzip body says what to do" {
-  expect save_error([received([], gzip.compress("plain"))], "a.json", "tok-123")
-    == "fixture a.json: a compressed body can't be scrubbed, so unpack it before it's captured"
 }
