@@ -37,6 +37,12 @@ pub fn forms_of(value: Str) -> List<Text> {
   [copy value, padded, padded.replace("=", ""), url_safe, url_safe.replace("=", ""), percent]
 }
 
+pub const sign_in_places: [(Str, Place)] = [
+  ("state", :parameter("state")),
+  ("otp", :json_field("otp")),
+  ("auth", :header("authorization")),
+]
+
 pub const form_type: Headers = [("content-type", "application/x-www-form-urlencoded")]
 
 pub fn get(url: Str, headers: Headers = []) -> Request { Request { url, headers } }
