@@ -78,6 +78,8 @@ const token_characters =
 
 // Returns each occurrence of this place in `bytes`, apart from those whose value is empty.
 pub fn NamedPlace.sites(self, part: Part, bytes: [u8]) -> List<Site> {
+  require part is not :request_line(url_start) or url_start <= bytes.size
+
   whole = Span { start: 0, end: bytes.size }
   spans: List<Span> = match (@place, part) {
     (:header(name), :header(header)) if name.equals_no_case_ascii(header) => [
