@@ -43,7 +43,7 @@ test "the bytes are counted before they're escaped" {
   expect of("\n".repeat(101)) == `\n`.repeat(100) + "..."
 }
 
-// The ticket's rule, a byte at a time.
+// README.md's rule under "When a request has no reply", a byte at a time.
 fn model(bytes: [u8]) -> List<u8> {
   // Where the valid character ends that each byte is a part of.
   var ends = List<Int?>.filled(bytes.size, none)

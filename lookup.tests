@@ -29,26 +29,28 @@ const pieces: List<List<u8>> = [
   [0xe4],
 ]
 
-type Piece = Int where 0 <= it < 6
+const value_count = 4
+
+type Piece = Int where 0 <= it < pieces.size
 type Value = List<Piece> where 1 <= it.size <= 4
-type Which = Int where 0 <= it < 4
+type Which = Int where 0 <= it < value_count
 type Written = List<(Which, Form)> where it.size <= 6
 
 test "a lookup finds what trying each form of each value would, in the same order" (
-  drawn: [Value; 4],
-  is_registered: [Bool; 4],
-  is_late: [Bool; 4],
+  drawn: [Value; value_count],
+  is_registered: [Bool; value_count],
+  is_late: [Bool; value_count],
   written: Written,
 ) {
   values = drawn.map(value => value.flat_map(at => copy pieces[at]))
-  credentials = List.filled_by(4, at => Credential {
+  credentials = List.filled_by(value_count, at => Credential {
     label: if is_late[at] { "z" } else { "a" },
     value: values[at],
     is_registered: is_registered[at],
   })
 
   // The registered values come as they were added, and then the spellings come by label.
-  indexes = List.filled_by(4, at => at)
+  indexes = List.filled_by(value_count, at => at)
   order = indexes.filter(at => is_registered[at])
     + indexes.filter(at => not is_registered[at]).sorted_by(at => is_late[at])
   text = written.flat_map(((which, form)) => form.of(values[which]))

@@ -36,7 +36,7 @@ test "a fixture has markers where the credentials were" {
 }
 
 test "a reader gets back each exchange in order, with a marker for each form" {
-  form = forms_of(password)[each(0..6)]
+  form = each(forms_of(password))
   var captured = List<Exchange>(), expected = List<Exchange>()
 
   // The file holds the first body as escaped text, and the second as base64.

@@ -8,10 +8,15 @@ import ./helpers { form_type, received, save, saved, sent, with_places }
 
 with FixtureFolder = FakeFolder {}
 
-type Blank = Int where 0 <= it < 4
+// How many places each test names. The compiler checks the lists of them against this.
+const place_count = 5
+
+const blank_characters: [Str] = [" ", "\t", "\r", "\n"]
+
+type Blank = Int where 0 <= it < blank_characters.size
 type Blanks = List<Blank> where it.size <= 3
 
-fn white_space(blanks: Blanks) -> Text { blanks.map(at => [" ", "\t", "\r", "\n"][at]).join("") }
+fn white_space(blanks: Blanks) -> Text { blanks.map(at => blank_characters[at]).join("") }
 
 // Jumbles of the pieces that places are made of.
 
@@ -46,11 +51,21 @@ const header_names: List<Text> = [
   "k", "authorization", "cookie", "set-cookie", "location", "content-type", "content-length",
 ]
 
-type Fragment = Int where 0 <= it < 22
+const k_places: [Place; place_count] = [
+  :header("k"),
+  :header("authorization"),
+  :cookie("k"),
+  :parameter("k"),
+  :json_field("k"),
+]
+
+const plain_labels: [Str] = ["a", "b", "c"]
+
+type Fragment = Int where 0 <= it < fragments.size
 type Jumble = List<Fragment> where it.size <= 8
 type Short = List<Fragment> where 1 <= it.size <= 3
-type HeaderName = Int where 0 <= it < 7
-type LabelIndex = Int where 0 <= it < 3
+type HeaderName = Int where 0 <= it < header_names.size
+type PlainLabel = Int where 0 <= it < plain_labels.size
 data Drawn { url: Jumble, headers: [(HeaderName, Jumble); 2], body: Jumble, is_reply: Bool }
 
 fn joined(pieces: [Fragment]) -> Text { pieces.map(at => copy fragments[at]).join("") }
@@ -71,17 +86,10 @@ fn file_of(exchanges: [Exchange], scrubber: Scrubber) -> List<u8>? {
 
 test "however places overlap, the order of naming and a second save change nothing" (
   drawn: [Drawn; 3],
-  labels: [LabelIndex; 5],
+  labels: [PlainLabel; place_count],
   values: [Short; 2],
 ) {
-  kinds = [
-    Place.header("k"),
-    :header("authorization"),
-    :cookie("k"),
-    :parameter("k"),
-    :json_field("k"),
-  ]
-  named = List.filled_by(5, at => (["a", "b", "c"][labels[at]], copy kinds[at]))
+  named = List.filled_by(place_count, at => (plain_labels[labels[at]], copy k_places[at]))
   (first, second) = (joined(values[0]), joined(values[1]))
   registered = [("y", first[..]), (if first == second { "y" } else { "z" }, second[..])]
   scrubber = with_places(named, registered)
@@ -139,7 +147,7 @@ type Spot =
 // These make any path that a page's router might put before its ?.
 const route_pieces: List<Text> = ["/", "cb", "=", ";", "&", "#", "%3F", "+", "é"]
 
-type RoutePiece = Int where 0 <= it < 9
+type RoutePiece = Int where 0 <= it < route_pieces.size
 type Route = List<RoutePiece> where it.size <= 6
 
 // What's drawn to stand around a value, wherever it's no part of one.
@@ -166,7 +174,15 @@ fn Spot.holding(self, value: Str, around: Around) -> Exchange {
   }
 }
 
-// The position of this spot's place in the test below.
+const spot_places: [Place; place_count] = [
+  :header("x-key"),
+  :header("authorization"),
+  :cookie("sid"),
+  :parameter("code"),
+  :json_field("token"),
+]
+
+// The position of this spot's place in `spot_places`.
 table place_index(spot: Spot) -> Int? {
   :header                        => 0
   :bearer                        => 1
@@ -180,34 +196,33 @@ table place_index(spot: Spot) -> Int? {
 // None is part of another. Two have 7 and 8 bytes, and the last two are an empty one and a marker.
 const issued: List<Text> = ["q/7", "r é/81", "s é/922", "t/k=3 & é", "__SCRUBBED_old__", ""]
 
-type Issued = Int where 0 <= it < 6
+// Byte order and alphabetical order differ for these.
+const odd_labels: [Str] = ["a", "B", "a.1"]
+
+fn is_secret(value: Str) -> Bool { not value.is_empty() and value != marker("old") }
+
+type OddLabel = Int where 0 <= it < odd_labels.size
+type Issued = Int where 0 <= it < issued.size
 type Uses = List<(Spot, Issued)> where it.size <= 8
 
 test "a save agrees with the rules, wherever each value is and whatever is around it" (
   drawn: Uses,
   around: Around,
-  labels: [LabelIndex; 5],
+  labels: [OddLabel; place_count],
   registered: Issued,
 ) {
   // A scheme with nothing after it would be the value.
   steps = drawn.filter(((spot, at)) => spot is not :bearer or not issued[at].is_empty())
-  kinds = [
-    Place.header("x-key"),
-    :header("authorization"),
-    :cookie("sid"),
-    :parameter("code"),
-    :json_field("token"),
-  ]
-  named = List.filled_by(5, at => (["a", "B", "a.1"][labels[at]], copy kinds[at]))
+  named = List.filled_by(place_count, at => (odd_labels[labels[at]], copy spot_places[at]))
   var scrubber = with_places(named)
-  if registered < 4 { scrubber.register("z", issued[registered]) }
+  if is_secret(issued[registered]) { scrubber.register("z", issued[registered]) }
 
   expected = steps.map(((spot, at)) => {
     found_under = steps
       .filter(step => step.1 == at)
       .filter_map(step => place_index(step.0))
       .map(index => named[index].0)
-    label: Str? = if at >= 4 {
+    label: Str? = if not is_secret(issued[at]) {
       none
     } else if at == registered {
       "z"

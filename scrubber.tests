@@ -83,8 +83,10 @@ test "a credential that's another's base64 keeps its own marker, in either order
   expect scrubber.scrub("hunter aHVudGVy") == "__SCRUBBED_password__ __SCRUBBED_encoded__"
 }
 
+const form_count = forms_of("a").size
+
 type Value = Text where not it.is_empty()
-type FormIndex = Int where 0 <= it < 6
+type FormIndex = Int where 0 <= it < form_count
 type Piece = filler(Text) | first(FormIndex) | second(FormIndex) | marker
 
 test "whatever is run together, no form survives and a second scrub changes nothing" (
@@ -125,7 +127,7 @@ test "a marker is the same whatever the value, and whatever else is registered" 
   key = ("key", value[..])
   other = ("other", "hunter22")
   scrubber = if each(true, false) { scrubber_of([key]) } else { scrubber_of([other, key]) }
-  expect scrubber.scrub(forms_of(value)[each(0..6)]) == "__SCRUBBED_key__"
+  expect scrubber.scrub(each(forms_of(value))) == "__SCRUBBED_key__"
 }
 
 test "a refusal is worded with the label alone" {
@@ -257,7 +259,7 @@ const fragments: List<Text> = [
   " ",
 ]
 
-type Fragment = Int where 0 <= it < 16
+type Fragment = Int where 0 <= it < fragments.size
 type Fragments = List<Fragment> where 1 <= it.size <= 3
 
 test "where spellings collide, the order of registration changes no scrub" (

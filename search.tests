@@ -149,7 +149,7 @@ test "each of several credentials is found under any two encodings, and gets its
   var scrubber = Scrubber.new()
   for index, value in several { scrubber.register("n{index}", value) }
 
-  index = each(1..4)
+  index = each(1..several.size)
   hidden = each(Wrapper.all).wrap("<{each(Wrapper.all).wrap("<{several[index]}>")}>")
   text = scrubber.scrub("{hidden};{hidden}")
   expect text.count("__SCRUBBED_n{index}__") == 2 and text.count("__SCRUBBED_") == 2
@@ -184,7 +184,7 @@ fn plainly_hides(text: [u8], value: Str, times: Int) -> Bool {
   false
 }
 
-type Which = Int where 0 <= it < 4
+type Which = Int where 0 <= it < several.size
 type Step = before(Char) | after(Char) | add(Which) | cut_short | wrap(Wrapper)
 type Steps = List<Step> where it.size <= 8
 

@@ -46,8 +46,8 @@ fn Escaper.escape(self, text: Str) -> Text {
   }
 }
 
-type Ending = Int where 0 <= it < 10
-type Neighbor = Int where 0 <= it < 7
+type Ending = Int where 0 <= it < endings.size
+type Neighbor = Int where 0 <= it < neighbors.size
 
 test "under any three escapings, a scrub is the same text built around the marker" (
   start: Ending,
