@@ -6,6 +6,7 @@ import fixtures { DiskFolder, FixtureFolder, Recorder, Reply, Request, Scrubber 
 import grants
 import io
 import random
+import ./common/saving { noise, timed_save }
 
 const few = 500
 const factor = 16
@@ -18,14 +19,14 @@ type Spread = one_body | many_exchanges
 
 // Returns a value as a JSON string has it.
 fn Shape.draw(self, edit rng: random.Rng) -> Text {
-  noise = List.filled_by(100, _ => u8(rng.below(256)))
-  hex = codec.hex(noise)
+  bytes = noise(edit rng, 100)
+  hex = codec.hex(bytes)
   match self {
     :hex => copy hex[..32]
     :same_ends => "eyJhbGciOiJIUzI1NiJ9.{hex[..12]}.0000000000000000"
     :any_size => "session-key-{hex[..8 + rng.below(100)]}"
-    :escaped => codec.base64(noise[..32]).bytes.percent_encode()
-    :short_decoding => "%21{codec.base64_url(noise[..6])[..5]}%21"
+    :escaped => codec.base64(bytes[..32]).bytes.percent_encode()
+    :short_decoding => "%21{codec.base64_url(bytes[..6])[..5]}%21"
     :latin1 => "pä{hex[..16]}"
     :backslash => hex[..16] + `\\`
   }
@@ -44,9 +45,7 @@ fn time_to_save(shape: Shape, spread: Spread, count: Int) -> Duration {
     recorder.capture(Request { url: "/devices" }, Reply { body: body.bytes })
   }
 
-  started = Clock.monotonic()
-  recorder.save("growth.json", scrubber)
-  Clock.monotonic() - started
+  timed_save("{shape}, {spread}, {count} values", recorder, scrubber)
 }
 
 // Other work on the machine can slow any one try.
@@ -54,7 +53,6 @@ fn grows_evenly(shape: Shape, spread: Spread) -> Bool {
   for _ in 0..3 {
     small = time_to_save(shape, spread, few)
     large = time_to_save(shape, spread, few * factor)
-    Console.print("{shape}, {spread}: {few} in {small}, and {few * factor} in {large}")
     if large <= small * max_growth { return true }
   }
 
@@ -70,5 +68,5 @@ fn main() {
     }
   }
 
-  io.remove("tmp/growth/growth.json")
+  io.remove("tmp/growth/saved.json")
 }

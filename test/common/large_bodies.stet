@@ -3,14 +3,10 @@
 import codec
 import fixtures { Scrubber }
 import random
+import ./saving { noise }
 
 const size = 16 << 20
 const token = "tok/8f3a+c41d 07be"
-
-fn noise(count: Int) -> List<u8> {
-  var rng = random.new(1)
-  List.filled_by(count, _ => u8(rng.below(256)))
-}
 
 fn filled_with(unit: Str) -> Text { unit.repeat(size / unit.size) }
 
@@ -27,8 +23,11 @@ pub fn scrubber_of_ten() -> Scrubber {
 pub fn each_body<E>(visit: fn(Str, [u8], Int) fails E) fails E {
   row = `{"url":"https:\/\/shop.example\/a%20b?k=` + token.bytes.percent_encode() + `","n":12345},`
   visit("JSON", filled_with(row), size / row.size)
-  visit("binary", concat([noise(size), token]), 1)
-  visit("base64", codec.base64_wrapped(concat([noise(size / 4 * 3), token])), 1)
+
+  var rng = random.new(1)
+  random_bytes = noise(edit rng, size)
+  visit("binary", concat([random_bytes, token]), 1)
+  visit("base64", codec.base64_wrapped(concat([random_bytes[..size / 4 * 3], token])), 1)
   visit("only the token", filled_with(token), size / token.size)
   visit("only escapes", filled_with(`%2525\\\\+a`) + token, 1)
 
