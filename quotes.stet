@@ -13,7 +13,7 @@ fn Withheld.notice(self) -> Text {
 }
 
 // What's quoted: a request's body, or any other text.
-type Quoted = body | text
+spec type Quoted = body | text
 
 spec fn is_printable(quote: [u8], quoted: Quoted, scrubber: Scrubber) -> Bool {
   scrubber.is_clean(quote) or is_withheld(quote, quoted, scrubber)
