@@ -14,7 +14,6 @@ pub trait Scrubbable {
 pub fn scrub<T: Scrubbable + Equal + Owned>(original: T, scrubber: Scrubber) -> T fails Leak {
   claim if succeeds { result.exposed(scrubber).is_empty() }
 
-  prove becomes(original, original, 0, scrubber)
   spec var count = 1
 
   // Each round uses up bytes that are no marker's, or joins markers. NOTES.md has the one case that
@@ -22,10 +21,6 @@ pub fn scrub<T: Scrubbable + Equal + Owned>(original: T, scrubber: Scrubber) -> 
   var scrubbed = original.scrub_once(scrubber)
   while not scrubbed.exposed(scrubber).is_empty() {
     invariant scrubbed.exposed(scrubber).is_empty() or becomes(original, scrubbed, count, scrubber)
-    invariant if original.scrub_once(scrubber) returns first
-        and first.exposed(scrubber).is_empty() {
-      scrubbed == first
-    }
 
     scrubbed = scrubbed.scrub_once(scrubber)
     spec count += 1

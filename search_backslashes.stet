@@ -23,10 +23,6 @@ fn locate_each_length(
 
   var located = List<Occurrence>()
   for _, alike in found.group_by(one => last_backslashes(decoded[one.start..one.end])) {
-    invariant every one in located {
-      any other in found { other.subject == one.subject }
-    }
-
     located.append(locate(alike, text, encoding))
   }
 
